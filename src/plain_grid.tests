@@ -1,0 +1,42 @@
+// Slow and obvious geometry on plain lists, for tests to compare the real code with.
+import ./hex { Cell }
+
+pub fn are_adjacent(a: Cell, b: Cell) -> Bool {
+  dq = a.q - b.q
+  dr = a.r - b.r
+  dq.abs() + dr.abs() + (dq + dr).abs() == 2
+}
+
+pub fn is_one_piece(cells: [Cell]) -> Bool {
+  first = cells.first() else return false
+  var reached: List<Cell> = [first], done = 0
+  while done < reached.size {
+    from = reached[done]
+    for cell in cells {
+      if are_adjacent(from, cell) { reached.push_unique(cell) }
+    }
+
+    done += 1
+  }
+
+  reached.size == cells.size
+}
+
+pub fn neighbor_count(cells: [Cell], cell: Cell) -> Int {
+  cells.count(other => are_adjacent(cell, other))
+}
+
+// A connected shape has no holes if cells - touching pairs + touching triples is 1, by Euler.
+pub fn has_holes(cells: [Cell]) -> Bool {
+  var pairs = 0, triples = 0
+  for i, a in cells {
+    near = cells[..i].filter(b => are_adjacent(a, b))
+    pairs += near.size
+    for j, b in near { triples += neighbor_count(near[..j], b) }
+  }
+
+  cells.size - pairs + triples != 1
+}
+
+expect has_holes(hex.disk(1)[1..]) and not has_holes(hex.disk(2))
+expect not is_one_piece([Cell { q: 0, r: 0 }, Cell { q: 1, r: 1 }])
