@@ -1,0 +1,49 @@
+// The record of wind and temperature, which is a CSV file with one row for each spell of weather.
+import csv
+import ./hex { Point }
+
+// A tick is ten seconds, which is how long a walking bird takes to cross one cell.
+pub const ticks_per_minute = 6
+
+pub type Minutes = Int where it >= 1, "must be at least 1"
+pub type Bearing = F64 where 0.0 <= it <= 360.0, "must be from 0 to 360 degrees"
+pub type Speed = F64 where 0.0 <= it <= F64.max_value(), "must be 0 or more"
+pub type Celsius = F64 where -273.15 <= it <= F64.max_value(), "must be -273.15 or more"
+
+pub data Spell {
+  minutes: Minutes,
+  wind_from: Bearing,  // in degrees clockwise from north, as a weather station gives it
+  wind_speed: Speed,   // in meters a second
+  temperature: Celsius,
+}
+
+Spell is csv.Csv
+
+pub table Problem | message: LogLine {
+  no_rows         | "there are no rows of weather"
+  too_long        | "the minutes add up to more than can be counted"
+}
+
+Problem is Shown {
+  fn text(self) -> LogLine { @message }
+}
+
+pub fn parse(text: Str) -> List<Spell> {
+  spells = csv.decode<Spell>(text, ',', csv.RecordOptions { trim_cells: true })
+  if spells.is_empty() { fail Problem.no_rows }
+  if spells.sum(spell => i128(spell.minutes)) > Int.max_value() / ticks_per_minute {
+    fail Problem.too_long
+  }
+
+  spells
+}
+
+pub fn Spell.ticks(self) -> Int { @minutes * ticks_per_minute }
+
+// The direction in which the wind blows, with a length of 1.
+pub fn Spell.downwind(self) -> Point {
+  angle = @wind_from.to_radians()
+  Point { x: -angle.sin(), y: angle.cos() }
+}
+
+pub fn Spell.is_calm(self) -> Bool { @wind_speed == 0.0 }

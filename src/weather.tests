@@ -1,0 +1,40 @@
+const header = "minutes,wind_from,wind_speed,temperature\n"
+
+fn complaint(text: Str) -> Text {
+  _ = parse(text) catch e { return "{e}" }
+  "accepted"
+}
+
+test "columns are found by name, whatever else a station exports" {
+  expect parse("time, temperature, wind_speed, wind_from, minutes\r\n03:00, -31.5, 12, 270, 60\r\n")
+    == [Spell { minutes: 60, wind_from: 270.0, wind_speed: 12.0, temperature: -31.5 }]
+}
+
+test "a bad cell is refused with its line and column" {
+  (row, column) = each(
+    ("0,270,12,-30", "minutes"),
+    ("1.5,270,12,-30", "minutes"),
+    ("5,-1,12,-30", "wind_from"),
+    ("5,361,12,-30", "wind_from"),
+    ("5,west,12,-30", "wind_from"),
+    ("5,270,-0.1,-30", "wind_speed"),
+    ("5,270,NaN,-30", "wind_speed"),
+    ("5,270,1e999,-30", "wind_speed"),
+    ("5,270,12,-274", "temperature"),
+    ("5,270,12,", "temperature"),
+  )
+  message = complaint("{header}5,270,12,-30\n{row}\n")
+  expect message.contains("line 3") and message.contains(column)
+}
+
+test "a record has some weather, and a length that can be counted" {
+  expect parse("") fails csv.RecordError { line: 1, .. }
+  expect parse(header) fails Problem.no_rows
+  expect parse(header + "1000000000000000000,0,0,0\n".repeat(10)) fails Problem.too_long
+}
+
+test "a north wind blows down the picture, and a west wind to the right" {
+  (wind_from, x, y) = each((0.0, 0.0, 1.0), (90.0, -1.0, 0.0), (270.0, 1.0, 0.0), (360.0, 0.0, 1.0))
+  spell = Spell { minutes: 1, wind_from, wind_speed: 5.0, temperature: 0.0 }
+  expect spell.downwind().minus(Point { x, y }).length() < 1e-9
+}
