@@ -1,0 +1,42 @@
+import ./huddle { Huddle }
+
+fn air_of(wind_from: Int, wind_speed: Int, temperature: Int) -> Air {
+  Air(Spell {
+    minutes: 1,
+    wind_from: F64(wind_from),
+    wind_speed: F64(wind_speed),
+    temperature: F64(temperature),
+  })
+}
+
+test "a lone bird has no shelter, and a surrounded one feels no wind" {
+  air = air_of(270, 16, -22)
+  expect air.shelter(Huddle(1).standing, hex.origin) == 0.0
+  expect (air.heat_loss(Huddle(1).standing, hex.origin) - 60.0 * 5.6).abs() < 1e-9
+  expect (air.heat_loss(Huddle(7).standing, hex.origin) - 60.0 * 0.6).abs() < 1e-9
+}
+
+test "a bird shelters the cells behind it, and less with distance" {
+  shelter =
+    [-1, 1, 2, 5].map(q => air_of(270, 10, -20).shelter(Huddle(1).standing, Cell { q, r: 0 }))
+  expect shelter == [0.0, 0.5, 0.25, 0.0]
+}
+
+test "from any direction, the lee is warmer than the windward side, and the middle is warmest" {
+  standing = Huddle(37).standing
+  for wind_from in 0..=360 {
+    air = air_of(wind_from, 10, -25)
+    front = standing.cells.keys().min_by(cell => cell.center().dot(air.spell.downwind()))
+      else panic("there are birds")
+    lee_loss = air.heat_loss(standing, Cell { q: -front.q, r: -front.r })
+    expect air.heat_loss(standing, hex.origin) < lee_loss < air.heat_loss(standing, front)
+  }
+}
+
+test "more wind or more cold never saves heat" (wind_from: u8, speed: u8, degrees: i8, at: u8) {
+  huddle = Huddle(30)
+  cell = huddle.cells[at % 30]
+  loss = air_of(wind_from, speed, degrees).heat_loss(huddle.standing, cell)
+  expect 0.0 <= loss <= air_of(wind_from, Int(speed) + 1, degrees).heat_loss(huddle.standing, cell)
+  expect loss <= air_of(wind_from, speed, Int(degrees) - 1).heat_loss(huddle.standing, cell)
+}
