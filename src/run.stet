@@ -1,0 +1,98 @@
+// Takes a huddle through a record of weather, a tick at a time, and keeps each bird's account.
+import ./heat { Air }
+import ./huddle { BirdCount, Huddle, Role, is_one_step }
+import ./turns
+import ./weather { Spell, ticks_per_minute }
+
+// A bird's chill follows its heat loss with a lag of about five minutes.
+const chill_lag_ticks = 30.0
+
+pub data Tally { inside: Size = 0, edge: Size = 0, walking: Size = 0 }
+
+pub data Bird {
+  tally: Tally = Tally {},
+  walks: Size = 0,
+  chill: F64 = 0.0,      // in watts
+  heat_lost: F64 = 0.0,  // in kilojoules
+}
+
+pub type Run {
+  pub readonly huddle: Huddle,
+  pub readonly birds: List<Bird>,
+  pub readonly ticks: Size,
+}
+  claim @birds.size == @huddle.cells.size
+
+  // Each bird's inside, edge and walking ticks add up to the run.
+  claim every bird in @birds {
+    bird.tally.inside + bird.tally.edge + bird.tally.walking == @ticks
+  }
+
+pub fn Tally.outside(self) -> Int { @edge + @walking }
+
+fn Tally.counting(self, role: Role) -> Tally {
+  match role {
+    :inside => Tally { ..self, inside: @inside + 1 }
+    :edge => Tally { ..self, edge: @edge + 1 }
+    :walking => Tally { ..self, walking: @walking + 1 }
+  }
+}
+
+pub fn kilojoules(watts: F64, ticks: Int) -> F64 {
+  watts * F64(ticks) * 60.0 / F64(ticks_per_minute) / 1000.0
+}
+
+pub fn Run.new(count: BirdCount) -> Run {
+  claim result.birds.size == count and result.ticks == 0
+
+  Run { huddle: Huddle(count), birds: List.filled(count, Bird {}), ticks: 0 }
+}
+
+// A walker settles at the start of the tick after its last step, so each step is one walking tick.
+pub fn Run.tick(edit self, air: Air) {
+  claim @ticks == old @ticks + 1
+  claim is_one_step(old @huddle.cells, @huddle)
+
+  @huddle.settle()
+  if @huddle.walk is none
+      and turns.next_walk(@huddle, @birds.map(bird => bird.chill), air) is some(walk) {
+    @birds[walk.bird].walks += 1
+    @huddle.send(walk)
+  }
+
+  @huddle.step()
+  for index, edit bird in @birds {
+    watts = air.heat_loss(@huddle.standing, @huddle.cells[index])
+    bird.chill += (watts - bird.chill) / chill_lag_ticks
+    bird.heat_lost += kilojoules(watts, 1)
+    bird.tally = bird.tally.counting(@huddle.role(index))
+  }
+
+  @ticks += 1
+}
+
+// Runs the whole record, and shows `watch` the state after each tick.
+pub fn simulate(count: BirdCount, spells: [Spell], watch: fn(Run)) -> Run {
+  claim result.huddle.cells.size == count
+  claim every bird in result.birds {
+    bird.tally.inside + bird.tally.edge + bird.tally.walking
+      == spells.sum(spell => spell.minutes) * 6
+  }
+
+  var run = Run(count)
+  for at, spell in spells {
+    invariant run.birds.size == count
+    invariant run.ticks == spells[..at].sum(earlier => earlier.minutes) * 6
+
+    air = Air(spell)
+    spec start = run.ticks
+    for tick in 0..spell.ticks() {
+      invariant run.birds.size == count and run.ticks == start + tick
+
+      run.tick(air)
+      watch(run)
+    }
+  }
+
+  run
+}

@@ -1,0 +1,61 @@
+import ./plain_grid { are_adjacent, has_holes, is_one_piece, neighbor_count }
+
+type Few = Int where 1 <= it <= 24
+data Gust { minutes: Few, wind_from: u16, wind_speed: u8, temperature: i8 }
+
+fn steady(minutes: Int, wind_from: F64, wind_speed: F64, temperature: F64) -> List<Spell> {
+  [Spell { minutes, wind_from, wind_speed, temperature }]
+}
+
+test "the rules hold at every tick, judged from the birds' cells alone" (
+  count: Few,
+  gusts: [Gust; 3],
+) {
+  spells = gusts.flat_map(gust => {
+    steady(gust.minutes, F64(gust.wind_from % 361), F64(gust.wind_speed), F64(gust.temperature))
+  })
+
+  var before = Huddle(count).cells, tallies = List.filled(count, Tally {})
+  finished = simulate(count, spells, now => {
+    cells = now.huddle.cells
+    expect cells.size == count and Set.of(cells).size == count
+
+    standing = cells.filter(cell => before.has(cell))
+    expect standing.size >= count - 1 and is_one_piece(standing) and not has_holes(standing)
+
+    for bird, cell in cells {
+      if cell != before[bird] {
+        expect are_adjacent(before[bird], cell) and not before.has(cell)
+        expect neighbor_count(standing, cell) > 0
+        tallies[bird].walking += 1
+      } else if neighbor_count(standing, cell) == 6 {
+        tallies[bird].inside += 1
+      } else {
+        tallies[bird].edge += 1
+      }
+    }
+
+    before = cells
+  })
+
+  expect finished.birds.map(bird => bird.tally) == tallies
+}
+
+test "the huddle creeps downwind, stays compact, and gives everyone a turn" {
+  spells = steady(360, each(0.0, 45.0, 100.0, 200.0, 270.0), each(4.0, 15.0), -30.0)
+  finished = simulate(37, spells, _ => {})
+  center = finished.huddle.center()
+  expect center.length() > 15.0 and center.dot(spells[0].downwind()) > 0.9 * center.length()
+  expect finished.huddle.cells.all(cell => cell.center().minus(center).length() < 7.0)
+  expect finished.birds.all(bird => bird.walks > 0)
+}
+
+test "nobody moves in mild weather, or in a calm" {
+  spells = each(steady(60, 270.0, 2.0, 5.0), steady(60, 270.0, 0.0, -40.0))
+  expect simulate(19, spells, _ => {}).huddle.cells == Huddle(19).cells
+}
+
+test "an hour at 336 watts is 1,209.6 kilojoules, and the chill catches up with it" {
+  alone = simulate(1, steady(60, 0.0, 16.0, -22.0), _ => {}).birds[0]
+  expect (alone.heat_lost - 1209.6).abs() < 1e-6 and (alone.chill - 336.0).abs() < 0.01
+}
