@@ -1,0 +1,29 @@
+// The results in words and as a table. Birds are numbered from 1 wherever a person sees them.
+import ./fairness
+import ./run { Run }
+
+pub fn percent(share: F64) -> Text { "{(share * 100.0).to_fixed(0)}%" }
+
+pub fn csv_table(finished: Run) -> Text {
+  var lines = "bird,inside_ticks,edge_ticks,walking_ticks,walks,heat_lost_kj\n"
+  for index, bird in finished.birds {
+    lines.add("{index + 1},{bird.tally.inside},{bird.tally.edge},{bird.tally.walking},")
+    lines.add("{bird.walks},{bird.heat_lost.to_fixed(1)}\n")
+  }
+
+  lines
+}
+
+pub fn summary(finished: Run, still_evenness: F64) -> Text {
+  birds = finished.birds.size.with_noun("bird", "birds")
+  walks = finished.birds.sum(bird => bird.walks).with_noun("walk", "walks")
+  outside = finished.birds
+    .map(bird => F64(bird.tally.outside()) / F64(finished.ticks))
+    .sorted_by(share => share)
+  """
+    {birds}, {finished.ticks.with_commas()} ticks, {walks}
+    Time outside: from {percent(outside[0])} to {percent(outside[outside.size - 1])} of the run
+    Evenness of time outside: {percent(fairness.of_time_outside(finished))}
+    Evenness of heat lost: {percent(fairness.of_heat_lost(finished))} ({percent(still_evenness)} if nobody moved)
+    """
+}
