@@ -3,10 +3,9 @@
 import cli
 import io
 import system
-import ./fairness
 import ./huddle { BirdCount }
+import ./recording
 import ./report
-import ./run
 import ./weather { Spell }
 
 // Animates a huddle of penguins taking turns in the wind, and measures how evenly they share the
@@ -47,11 +46,10 @@ fn execute(options: Options) {
   spells = read_weather(weather_path)
   refuse_same_file(weather_path, table_path, "--table would overwrite the weather")
 
-  finished = run.simulate(options.birds, spells, _ => {})
-  still = fairness.if_nobody_moved(options.birds, spells)
+  recorded = recording.record(options.birds, spells)
 
-  if table_path is some(path) { write(path, report.csv_table(finished)) }
-  io.print_error(report.summary(finished, still[still.size - 1]))
+  if table_path is some(path) { write(path, report.csv_table(recorded.finished)) }
+  io.print_error(report.summary(recorded.finished, recorded.last_minute().evenness_if_still))
 }
 
 // Prints the message on standard error, with any control characters escaped, and returns the code.
