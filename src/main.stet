@@ -4,24 +4,37 @@ import cli
 import io
 import system
 import ./huddle { BirdCount }
+import ./picture
 import ./recording
 import ./report
+import ./svg { TicksPerSecond }
 import ./weather { Spell }
 
-// Animates a huddle of penguins taking turns in the wind, and measures how evenly they share the
-// cold.
+// Animates a huddle of penguins taking turns, and measures how evenly they share the cold.
 data Options {
   weather: cli.FileOrDash,  // CSV with the columns minutes, wind_from, wind_speed and temperature
-  birds: BirdCount,         // how many birds there are
-  table_file: cli.File?,    // save each bird's ticks and heat loss as CSV
+  birds: BirdCount,  // how many birds there are
+  out: cli.File?,  // save the SVG here, instead of printing it
+  table_file: cli.File?,  // save each bird's ticks and heat loss as CSV
+  follow: Int?,  // the bird to follow, from 1 to N, if not the first one that walks
+  speed: TicksPerSecond = 12.0,  // ticks played in each second
 }
+  where follow is none or (follow is some(bird) and 1 <= bird <= birds),
+    "--follow must be from 1 to the number of birds"
 
 Options is cli.Cli {
-  weather as "WEATHER", birds as "-n --birds N", table_file as "--table FILE"
+  weather as "WEATHER",
+  birds as "-n --birds N",
+  out as "-o --out FILE",
+  table_file as "--table FILE",
+  follow as "--follow BIRD",
+  speed as "--speed TICKS"
 }
 
 // The ways that a run can fail. Each one holds the message for the user.
 type Failure = bad_input(Text) | write_failed(Text)
+
+const same_outputs = "--table would overwrite the picture"
 
 fn read_weather(path: Path?) -> List<Spell> {
   bytes = io.reader_or_stdin(path).read_all() catch e { fail Failure.bad_input("{e}") }
@@ -42,13 +55,23 @@ fn refuse_same_file(first: Path?, second: Path?, message: Str) {
 
 fn execute(options: Options) {
   weather_path = options.weather.path()
+  out_path = options.out?.path()
   table_path = options.table_file?.path()
   spells = read_weather(weather_path)
+  refuse_same_file(weather_path, out_path, "--out would overwrite the weather")
   refuse_same_file(weather_path, table_path, "--table would overwrite the weather")
+  refuse_same_file(out_path, table_path, same_outputs)
 
   recorded = recording.record(options.birds, spells)
+  followed = if options.follow is some(number) { number - 1 } else { recorded.first_to_walk() }
+  write(out_path, picture.draw(recorded, followed, options.speed))
 
-  if table_path is some(path) { write(path, report.csv_table(recorded.finished)) }
+  if table_path is some(path) {
+    // Two names for a new file can only be told to be the same once it exists.
+    refuse_same_file(out_path, path, same_outputs)
+    write(path, report.csv_table(recorded.finished))
+  }
+
   io.print_error(report.summary(recorded.finished, recorded.last_minute().evenness_if_still))
 }
 

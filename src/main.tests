@@ -50,7 +50,32 @@ test "bad input is refused, and says why" with scenarios {
 test "an output never replaces the weather" with scenarios {
   with_tool(() => {
     expect run_command("gale -n 7 --table ./gale") == refusal("--table would overwrite the weather")
+    expect run_command("gale -n 7 -o gale") == refusal("--out would overwrite the weather")
     expect read_file("gale") == gale
+  })
+}
+
+test "the table never replaces the picture" with scenarios {
+  with_tool(() => {
+    expect run_command("gale -n 7 -o both --table ./both")
+      == refusal("--table would overwrite the picture")
+    expect read_file("both") == run_command("gale -n 7").stdout
+  })
+}
+
+test "any of the birds can be followed, and no other" with scenarios {
+  with_tool(() => {
+    expect run_command("gale -n 7 --follow 1").stdout.contains("class='tag'>1<")
+    expect run_command("gale -n 7 --follow 7").stdout.contains("class='tag'>7<")
+    wrong = run_command(each("gale -n 7 --follow 0", "gale -n 7 --follow 8"))
+    expect wrong.exit_code == 2 and wrong.stderr.contains("--follow must be from 1 to the number")
+  })
+}
+
+test "the speed sets how long the animation takes" with scenarios {
+  with_tool(() => {
+    expect run_command("gale -n 7 --speed 60").stdout.contains("dur='10.000s'")
+    expect run_command("gale -n 7 --speed 0").exit_code == 2
   })
 }
 

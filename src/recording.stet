@@ -90,3 +90,9 @@ pub fn Recording.stints(self, bird: Size) -> List<Stint> {
     role: roles[at].value,
   })
 }
+
+// The bird that takes the first walk, which is a good one to watch. If nobody walks, it's bird 0.
+pub fn Recording.first_to_walk(self) -> Size {
+  @birds.find_min_by(history => history.cells.get(1)?.time else Int.max_value())
+    else panic("a huddle has at least one bird")
+}

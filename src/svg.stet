@@ -67,6 +67,8 @@ pub fn Area.bottom(self) -> F64 { @y + @height }
 // The position that's a share of the way from the left to the right.
 pub fn Area.across(self, share: F64) -> F64 { @x + share * @width }
 
+pub fn Area.middle(self) -> Text { "{number(@across(0.5))} {number(@y + @height / 2.0)}" }
+
 pub fn Area.attributes(self) -> Text {
   "x='{number(@x)}' y='{number(@y)}' width='{number(@width)}' height='{number(@height)}'"
 }

@@ -1,0 +1,25 @@
+// Lays out the whole picture.
+import ./recording { Recording }
+import ./scene
+import ./svg { Area, Playback, TicksPerSecond, label }
+
+const artwork: Str = embed "artwork.svg"
+
+const title = "Taking turns in the huddle"
+
+const lead =
+  "Nobody is in charge. The coldest penguin that can leave just walks around to a warmer place."
+
+const scene_area = Area { x: 24.0, y: 84.0, width: 720.0, height: 520.0 }
+
+pub fn draw(recorded: Recording, followed: Size, speed: TicksPerSecond) -> Text {
+  playback = Playback { ticks: recorded.finished.ticks, speed }
+  [
+    "<svg xmlns='http://www.w3.org/2000/svg' viewBox='0 0 1200 720'>\n<title>{title}</title>\n{artwork}",
+    "<rect width='1200' height='720' fill='#fbfcfe'/>\n",
+    label(24.0, 42.0, "title", title),
+    label(24.0, 67.0, "lead", lead),
+    scene.draw(recorded, playback, followed, scene_area),
+    "</svg>\n",
+  ].join("")
+}
