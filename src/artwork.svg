@@ -8,6 +8,11 @@
   .end { text-anchor: end }
   .tag { font-size: 34px; font-weight: 700; text-anchor: middle; fill: #b0126b; stroke: #fff; stroke-width: 9px; stroke-linejoin: round; paint-order: stroke }
   .trail { fill: none; stroke: #b0126b; stroke-opacity: .4; stroke-width: 9; stroke-linejoin: round }
+  .followed { font-weight: 700; fill: #b0126b }
+  .outline { fill: none; stroke: #b0126b; stroke-width: 1.5 }
+  .rule { fill: none; stroke: #d5dee8 }
+  .turns { fill: none; stroke: #e8691f; stroke-width: 2.5; stroke-linejoin: round }
+  .still { fill: none; stroke: #7a8a9e; stroke-width: 2; stroke-dasharray: 5 4 }
 </style>
 <defs>
   <pattern id='ice' width='100' height='173.205' patternUnits='userSpaceOnUse'>

@@ -1,4 +1,5 @@
 // Lays out the whole picture.
+import ./charts
 import ./recording { Recording }
 import ./scene
 import ./svg { Area, Playback, TicksPerSecond, label }
@@ -10,7 +11,10 @@ const title = "Taking turns in the huddle"
 const lead =
   "Nobody is in charge. The coldest penguin that can leave just walks around to a warmer place."
 
-const scene_area = Area { x: 24.0, y: 84.0, width: 720.0, height: 520.0 }
+const scene_area = Area { x: 24.0, y: 84.0, width: 720.0, height: 540.0 }
+const timeline_area = Area { x: 24.0, y: 662.0, width: 720.0, height: 26.0 }
+const bars_area = Area { x: 800.0, y: 112.0, width: 368.0, height: 380.0 }
+const evenness_area = Area { x: 800.0, y: 560.0, width: 368.0, height: 108.0 }
 
 pub fn draw(recorded: Recording, followed: Size, speed: TicksPerSecond) -> Text {
   playback = Playback { ticks: recorded.finished.ticks, speed }
@@ -20,6 +24,9 @@ pub fn draw(recorded: Recording, followed: Size, speed: TicksPerSecond) -> Text 
     label(24.0, 42.0, "title", title),
     label(24.0, 67.0, "lead", lead),
     scene.draw(recorded, playback, followed, scene_area),
+    charts.timeline(recorded, playback, followed, timeline_area),
+    charts.time_outside(recorded, playback, followed, bars_area),
+    charts.evenness(recorded, playback, evenness_area),
     "</svg>\n",
   ].join("")
 }

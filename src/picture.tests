@@ -1,5 +1,7 @@
 // These tests play the finished SVG as a viewer would, and compare it with the run.
+import ./fairness
 import ./hex { Point }
+import ./report
 import ./weather { Spell }
 import ./run
 
@@ -77,4 +79,32 @@ test "no bird ever leaves the view" {
       expect ((cell.center().y + shift.y).abs() + 0.5) * pixels_per_cell < scene_area.height / 2.0
     }
   })
+}
+
+test "at every tick, each bar is as long as its bird's time on the edge and outside" {
+  picture = draw(recording.record(19, veering), 0, 1.0)
+  edge = List.filled_by(19, bird => animation(picture, "edge-{bird + 1}", "width"))
+  outside = List.filled_by(19, bird => animation(picture, "outside-{bird + 1}", "width"))
+  finished = run.simulate(19, veering, now => {
+    for index, bird in now.birds {
+      expect edge[index].number_at(now.ticks) == F64(bird.tally.edge)
+      expect outside[index].number_at(now.ticks) == F64(bird.tally.edge + bird.tally.walking)
+    }
+  })
+
+  // A viewer that doesn't animate shows the end.
+  for index, bird in finished.birds {
+    expect attribute(after(picture, "id='edge-{index + 1}'"), "width") == "{bird.tally.edge}"
+  }
+}
+
+test "the line of evenness ends at the figure that's written under it" {
+  picture = draw(recording.record(19, veering), 0, 1.0)
+  evenness = fairness.of_heat_lost(run.simulate(19, veering, _ => {}))
+  expect picture.contains("taking turns, ends at {report.percent(evenness)}<")
+
+  points = attribute(after(picture, "id='turns'"), "points")
+  last_y = points.cut_last(',').1 else panic("it has points")
+  drawn = 1.0 - 0.5 * (float(last_y) - evenness_area.y) / evenness_area.height
+  expect (drawn - evenness).abs() < 0.001
 }
