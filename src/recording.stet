@@ -29,7 +29,7 @@ pub data Recording {
   spells: List<Spell>,
   birds: List<History>,
   minutes: List<Minute>,  // the start, and the end of each minute
-  reach: F64,             // the farthest that any bird got from the huddle's center
+  reach: Point,           // the farthest that any bird got from the center, along each axis
 }
 
 fn note<T: Equal + Plain>(edit changes: List<Change<T>>, time: Int, value: T) {
@@ -55,7 +55,7 @@ fn note_birds(edit birds: List<History>, now: Run) {
 pub fn record(count: BirdCount, spells: [Spell]) -> Recording {
   start = Run(count)
   still = fairness.if_nobody_moved(count, spells)
-  var birds = List.filled(count, History {}), reach = 0.0
+  var birds = List.filled(count, History {}), reach = Point { x: 0.0, y: 0.0 }
   var minutes: List<Minute> = [
     Minute { time: 0, center: start.huddle.center(), evenness: 1.0, evenness_if_still: 1.0 },
   ]
@@ -64,7 +64,10 @@ pub fn record(count: BirdCount, spells: [Spell]) -> Recording {
   finished = run.simulate(count, spells, now => {
     note_birds(edit birds, now)
     center = now.huddle.center()
-    for cell in now.huddle.cells { reach = max(reach, cell.center().minus(center).length()) }
+    for cell in now.huddle.cells {
+      offset = cell.center().minus(center)
+      reach = Point { x: max(reach.x, offset.x.abs()), y: max(reach.y, offset.y.abs()) }
+    }
 
     if now.ticks % ticks_per_minute == 0 {
       minutes.push(Minute {

@@ -16,8 +16,8 @@ pub fn tint(shade: Int) -> Text {
 }
 
 pub fn draw(recorded: Recording, playback: Playback, followed: Size, area: Area) -> Text {
-  // The margin leaves room for the followed bird's ring, and for the view lagging the huddle.
-  scale = min(area.width, area.height) / (2.0 * (max(recorded.reach, 3.0) + 1.2) * cell_width)
+  scale =
+    min(scale_to_fit(recorded.reach.x, area.width), scale_to_fit(recorded.reach.y, area.height))
   view = recorded.minutes.map(minute => {
     Key { time: minute.time, value: position(hex.origin.center().minus(minute.center)) }
   })
@@ -33,6 +33,11 @@ pub fn draw(recorded: Recording, playback: Playback, followed: Size, area: Area)
     {playback.transform("translate", view, :smooth, world)}</g></g>
 
     """
+}
+
+// The margin leaves room for the followed bird's ring, and for the view lagging the huddle.
+fn scale_to_fit(reach: F64, room: F64) -> F64 {
+  room / (2.0 * (max(reach, 3.0) + 1.3) * cell_width)
 }
 
 fn position(point: Point) -> Text {
