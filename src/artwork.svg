@@ -13,11 +13,14 @@
   .rule { fill: none; stroke: #d5dee8 }
   .turns { fill: none; stroke: #e8691f; stroke-width: 2.5; stroke-linejoin: round }
   .still { fill: none; stroke: #7a8a9e; stroke-width: 2; stroke-dasharray: 5 4 }
+  .panel { fill: #fff; fill-opacity: .85 }
+  .snow { fill: none; stroke: #fff; stroke-width: 2; stroke-linecap: round }
+  .way { fill: none; stroke: #7a8a9e; stroke-width: 1.5; stroke-linejoin: round }
 </style>
 <defs>
   <pattern id='ice' width='100' height='173.205' patternUnits='userSpaceOnUse'>
-    <rect width='100' height='174' fill='#dde9f3'/>
-    <path d='M50 0V28.9L0 57.7V115.5L50 144.3V174M50 28.9L100 57.7V115.5L50 144.3' fill='none' stroke='#c5d7e7' stroke-width='3'/>
+    <rect width='100' height='174' fill='#cddeed'/>
+    <path d='M50 0V28.9L0 57.7V115.5L50 144.3V174M50 28.9L100 57.7V115.5L50 144.3' fill='none' stroke='#b8cde1' stroke-width='3'/>
   </pattern>
   <!-- The tile and the belly have no fill of their own, so they take the bird's tint. -->
   <g id='penguin'>
@@ -35,4 +38,5 @@
     <circle r='54' stroke='#fff' stroke-width='14'/>
     <circle r='54' stroke='#b0126b' stroke-width='8'/>
   </g>
+  <path id='arrow' d='M-3-17H3V3H10L0 18L-10 3H-3Z' fill='#1b2f5b'/>
 </defs>

@@ -1,5 +1,6 @@
 // Lays out the whole picture.
 import ./charts
+import ./overlays
 import ./recording { Recording }
 import ./scene
 import ./svg { Area, Playback, TicksPerSecond, label }
@@ -12,6 +13,9 @@ const lead =
   "Nobody is in charge. The coldest penguin that can leave just walks around to a warmer place."
 
 const scene_area = Area { x: 24.0, y: 84.0, width: 720.0, height: 540.0 }
+const weather_area = Area { x: 34.0, y: 94.0, width: 260.0, height: 50.0 }
+const map_area = Area { x: 614.0, y: 94.0, width: 120.0, height: 92.0 }
+const key_area = Area { x: 34.0, y: 588.0, width: 200.0, height: 26.0 }
 const timeline_area = Area { x: 24.0, y: 662.0, width: 720.0, height: 26.0 }
 const bars_area = Area { x: 800.0, y: 112.0, width: 368.0, height: 380.0 }
 const evenness_area = Area { x: 800.0, y: 560.0, width: 368.0, height: 108.0 }
@@ -24,6 +28,10 @@ pub fn draw(recorded: Recording, followed: Size, speed: TicksPerSecond) -> Text 
     label(24.0, 42.0, "title", title),
     label(24.0, 67.0, "lead", lead),
     scene.draw(recorded, playback, followed, scene_area),
+    overlays.snow(recorded.spells, playback, scene_area),
+    overlays.weather_report(recorded.spells, playback, weather_area),
+    overlays.route_map(recorded, playback, map_area),
+    overlays.warmth_key(key_area),
     charts.timeline(recorded, playback, followed, timeline_area),
     charts.time_outside(recorded, playback, followed, bars_area),
     charts.evenness(recorded, playback, evenness_area),
