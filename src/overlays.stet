@@ -68,7 +68,7 @@ pub fn weather_report(spells: [Spell], playback: Playback, area: Area) -> Text {
   readings = spell_by_spell(spells, playback, spell => {
     place = "translate({number(area.x + 26.0)} {number(area.y + area.height / 2.0)})"
     arrow = "<use href='#arrow' transform='{place} rotate({number(spell.wind_from)})'/>"
-    label(area.x + 52.0, area.y + 22.0, "heading", "{number(spell.temperature)} °C")
+    label(area.x + 52.0, area.y + 22.0, "heading", "{number(spell.temperature)} &#176;C")
       + label(area.x + 52.0, area.y + 40.0, "note", wind_words(spell))
       + (if spell.is_calm() { "" } else { arrow })
   })

@@ -25,7 +25,7 @@ pub fn draw(recorded: Recording, playback: Playback, followed: Size, area: Area)
   var world = ice(recorded, area.width / scale)
   world.add(trail(recorded.birds[followed].cells, playback))
   for bird, history in recorded.birds { world.add(penguin(bird, history, playback)) }
-  world.add(marker(followed, recorded.birds[followed].cells, playback))
+  world.add(marker(followed, recorded.birds[followed].cells, playback, scale))
 
   """
     <clipPath id='window'><rect {area.attributes()} rx='12'/></clipPath>
@@ -78,8 +78,10 @@ fn penguin(bird: Size, history: History, playback: Playback) -> Text {
   "<g id='bird-{bird + 1}'>{carried_along(history.cells, playback, body)}</g>"
 }
 
-fn marker(bird: Size, cells: [Change<Cell>], playback: Playback) -> Text {
-  ring = "<use href='#ring'/>{label(0.0, -64.0, "tag", "{bird + 1}")}"
+// In a big huddle the ring is wider than its bird, so that it can still be found.
+fn marker(bird: Size, cells: [Change<Cell>], playback: Playback, scale: F64) -> Text {
+  tag = label(0.0, -64.0, "tag", "{bird + 1}")
+  ring = "<g transform='scale({number(max(0.35 / scale, 1.0))})'><use href='#ring'/>{tag}</g>"
   "<g id='followed'>{carried_along(cells, playback, ring)}</g>"
 }
 
