@@ -3,7 +3,8 @@ import ./cluster { Cluster }
 import ./hex { Cell, Point, touches }
 import ./rim { is_route }
 
-pub type BirdCount = Int where it >= 1
+// A billion birds would take terabytes of memory, so no run that could finish is refused.
+pub type BirdCount = Int where 1 <= it <= 1_000_000_000
 
 pub type Role = inside | edge | walking
 

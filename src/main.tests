@@ -44,6 +44,7 @@ test "bad input is refused, and says why" with scenarios {
     expect run_command("- -n 7", input: "{header}5,400,3,-20\n")
       == refusal("in the weather, wind_from: must be from 0 to 360 degrees, on line 2")
     expect run_command(each("gale", "gale -n 0", "gale -n -3", "gale -n many")).exit_code == 2
+    expect run_command("gale -n 9223372036854775807").exit_code == 2
   })
 }
 

@@ -108,3 +108,15 @@ test "the line of evenness ends at the figure that's written under it" {
   drawn = 1.0 - 0.5 * (float(last_y) - evenness_area.y) / evenness_area.height
   expect (drawn - evenness).abs() < 0.001
 }
+
+test "the most extreme weather still draws with finite numbers" {
+  spell = Spell {
+    minutes: 2,
+    wind_from: 360.0,
+    wind_speed: each(0.0, 1e-300, F64.max_value()),
+    temperature: each(-273.15, 38.0, F64.max_value()),
+  }
+
+  picture = draw(recording.record(each(1, 8), [spell]), 0, each(0.001, 1_000_000.0)).lower_ascii()
+  expect not picture.contains("nan") and not picture.contains("inf")
+}

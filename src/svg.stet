@@ -17,7 +17,10 @@ pub table Blend | calc_mode: Str {
 
 pub data Playback { ticks: Int, speed: TicksPerSecond }
 
-pub fn number(value: F64) -> Text { "{(value * 100.0).round() / 100.0 + 0.0}" }
+// Rounds to two places. A huge number has none to round, and adding 0 turns -0 into 0.
+pub fn number(value: F64) -> Text {
+  if value.abs() > 1e15 { "{value}" } else { "{(value * 100.0).round() / 100.0 + 0.0}" }
+}
 
 // Returns the attribute as it is at the end of the run, for viewers that don't animate.
 pub fn final_value(keys: [Key]) -> Str { keys[keys.size - 1].value }
