@@ -59,3 +59,23 @@ test "an hour at 336 watts is 1,209.6 kilojoules, and the chill catches up with 
   alone = simulate(1, steady(60, 0.0, 16.0, -22.0), _ => {}).birds[0]
   expect (alone.heat_lost - 1209.6).abs() < 1e-6 and (alone.chill - 336.0).abs() < 0.01
 }
+
+test "a run sends the bird whose chill is worst, and counts its walk" {
+  air = Air(steady(1, 300.0, 14.0, -30.0)[0])
+  var state = Run(19), walks = List.filled(19, 0)
+  for _ in 0..600 {
+    var settled = copy state.huddle
+    settled.settle()
+    chills = state.birds.map(bird => bird.chill)
+    state.tick(air)
+
+    if settled.walk is none and state.huddle.walk is some(walk) {
+      walks[walk.bird] += 1
+      for other, chill in chills {
+        expect chill <= chills[walk.bird] or turns.best_walk(settled, other, air) is none
+      }
+    }
+  }
+
+  expect walks.sum() > 50 and state.birds.map(bird => bird.walks) == walks
+}

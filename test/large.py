@@ -1,0 +1,33 @@
+#!/usr/bin/env python3
+"""Runs the built program, $PROGRAM, on a whole colony and on a week of weather."""
+import csv
+import os
+import subprocess
+import xml.etree.ElementTree as xml
+
+
+def check(birds, hours):
+    rows = [f"60,{(250 + 7 * hour) % 360},{5 + hour % 20},{-20 - hour % 18}\n" for hour in range(hours)]
+    subprocess.run(
+        [os.environ["PROGRAM"], "-", "--birds", str(birds), "--out", "huddle.svg", "--table", "ticks.csv"],
+        input="minutes,wind_from,wind_speed,temperature\n" + "".join(rows),
+        text=True,
+        check=True,
+    )
+
+    with open("ticks.csv") as file:
+        table = list(csv.DictReader(file))
+    assert len(table) == birds
+
+    elements = {element.get("id"): element for element in xml.parse("huddle.svg").iter()}
+    places = {elements[f"bird-{row['bird']}"][0].get("transform") for row in table}
+    assert len(places) == birds
+
+    for row in table:
+        outside = int(row["edge_ticks"]) + int(row["walking_ticks"])
+        assert int(row["inside_ticks"]) + outside == hours * 360
+        assert int(elements[f"outside-{row['bird']}"].get("width")) == outside
+
+
+check(birds=5000, hours=8)
+check(birds=100, hours=168)
