@@ -116,6 +116,8 @@ proof fn put_back(split: Split, before: Set<Cell>, after: Set<Cell>, cell: Cell)
   is_left = any other in after { touches(cell, other) and split.left.has(other) }
   wider = Split { left: if is_left { split.left.with_key(cell) } else { split.left.without(cell) } }
   prove parts_no_neighbors(wider, before)
+
+  // This is where being connected before is used.
   prove is_on_one_side(wider, before)
 }
 

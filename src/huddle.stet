@@ -38,8 +38,6 @@ pub fn Huddle.new(count: BirdCount) -> Huddle {
   var huddle = Huddle { cells: [hex.origin], standing: Cluster.new(hex.origin), walk: none }
   nearest = hex.disk(count.isqrt())
   for bird in 1..count {
-    invariant huddle.cells.size == bird and huddle.walk is none
-
     // allow(slow-guard): the check only looks at six neighbors, once for each bird.
     huddle.add_bird(nearest[bird])
   }

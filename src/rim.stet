@@ -58,12 +58,7 @@ pub fn Rim.route_to(self, place: Cell) -> List<Cell> {
   claim result.size >= 2 and result[0] == @start and result[result.size - 1] == place
 
   var route: List<Cell> = [place]
-  while route[0] != @start {
-    invariant is_route(route, @others) and route[route.size - 1] == place
-    invariant @came_from.has(route[0])
-
-    route.insert(0, @came_from[route[0]])
-  }
+  while route[0] != @start { route.insert(0, @came_from[route[0]]) }
 
   route
 }

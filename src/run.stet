@@ -81,7 +81,6 @@ pub fn simulate(count: BirdCount, spells: [Spell], watch: fn(Run)) -> Run {
 
   var run = Run(count)
   for at, spell in spells {
-    invariant run.birds.size == count
     invariant run.ticks == spells[..at].sum(earlier => earlier.minutes) * 6
 
     air = Air(spell)

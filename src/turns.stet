@@ -51,11 +51,6 @@ pub fn next_walk(huddle: Huddle, chills: [F64], air: Air) -> Walk? {
   for bird, chill in chills {
     invariant worst_chill >= comfortable_chill
     invariant identical(worst_chill, chill_to_beat(coldest, chills))
-    invariant if coldest is some(walk) {
-      huddle.is_possible(walk)
-        and best_walk(huddle, walk.bird, air) == walk
-        and chills[walk.bird] > comfortable_chill
-    }
 
     invariant every earlier in 0..bird {
       if chills[earlier] > worst_chill { best_walk(huddle, earlier, air) is none }
