@@ -11,5 +11,17 @@
 3. A bird leaves only if the others remain connected.
 4. A bird walks only through empty cells, one cell at a time.
 5. Each bird's inside, edge and walking ticks add up to the full run.
-6. The bird that's sent is the coldest free one, and it's never sent to a colder place than it left.
+6. The bird that's sent is the coldest free one, and its new place is warmer than the one it leaves.
 7. The picture shows what happened: its birds and its chart agree with the run.
+
+## Other rules that a user would notice
+- Birds start warm, packed in a disk. They're numbered outward from the middle.
+- A bird that has been losing 80 W or less is comfortable, and stays. So nobody moves in mild weather.
+- With no wind there's no sheltered side, and nobody sets off. In a very light wind there may be no warmer place either.
+- A walker keeps its route if the weather changes on the way. It feels the wind, and shelters nobody.
+- No bird settles where it would close off a hole.
+- Of equally cold birds, the lowest number goes. Of equally warm places, the nearest is taken.
+- Nothing forces fairness. In a wind that never changes, a bird can stay on a flank for the whole run, and the chart shows it.
+- The same input always gives the same output.
+- Tints use a fixed scale, from 40 W to 200 W. The last frame is held for four seconds.
+- An output that would overwrite the named weather file, or the other output, is refused.
