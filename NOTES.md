@@ -20,7 +20,8 @@
 - With no wind there's no sheltered side, and nobody sets off. In a very light wind there may be no warmer place either.
 - A walker keeps its route if the weather changes on the way. It feels the wind, and shelters nobody.
 - No bird settles where it would close off a hole.
-- Of equally cold birds, the lowest number goes. Of equally warm places, the nearest is taken.
+- Of equally cold birds, the lowest number goes. Of equally warm places, the one that's fewest steps away is taken.
+- Heat loss is rounded to a microwatt, so places that mirror each other across the wind are equally warm.
 - Nothing forces fairness. In a wind that never changes, a bird can stay on a flank for the whole run, and the chart shows it.
 - The same input always gives the same output.
 - Tints use a fixed scale, from 40 W to 200 W. The last frame is held for four seconds.

@@ -7,8 +7,8 @@ Animates a penguin huddle creeping downwind as its coldest members walk around t
 
 Open huddle.svg in a browser. It plays in a loop, with no script. The birds are tinted by warmth, and one is ringed and leaves a trail, beside a chart of everyone's time outside. A viewer that doesn't animate shows the end of the run. A summary goes to standard error:
 
-    37 birds, 2,880 ticks, 319 walks
-    Time outside: from 42% to 82% of the run
+    37 birds, 2,880 ticks, 314 walks
+    Time outside: from 41% to 91% of the run
     Evenness of time outside: 91%
     Evenness of heat lost: 95% (68% if nobody moved)
 

@@ -50,8 +50,13 @@ pub fn Air.shelter(self, standing: Cluster, cell: Cell) -> F64 {
 pub fn Air.heat_loss(self, standing: Cluster, cell: Cell) -> F64 {
   gap = max(body_celsius - @spell.temperature, 0.0)
   open_sides = standing.open_sides(cell)
-  if open_sides == 0 { return gap * covered_loss }
+  if open_sides == 0 { return rounded(gap * covered_loss) }
 
   wind = @spell.wind_speed * (1.0 - @shelter(standing, cell))
-  gap * (covered_loss + F64(open_sides) / 6.0 * (still_air_loss + wind_loss * wind.sqrt()))
+  open_loss = F64(open_sides) / 6.0 * (still_air_loss + wind_loss * wind.sqrt())
+  rounded(gap * (covered_loss + open_loss))
 }
+
+// Rounds to a microwatt. Equally sheltered cells differ in their last digits, as their wakes are
+// multiplied in different orders, and that mustn't make one of them the warmer.
+fn rounded(watts: F64) -> F64 { (watts * 1e6).round() / 1e6 }

@@ -40,3 +40,16 @@ test "more wind or more cold never saves heat" (wind_from: u8, speed: u8, degree
   expect 0.0 <= loss <= air_of(wind_from, Int(speed) + 1, degrees).heat_loss(huddle.standing, cell)
   expect loss <= air_of(wind_from, speed, Int(degrees) - 1).heat_loss(huddle.standing, cell)
 }
+
+test "cells that are mirror images across the wind lose exactly the same heat" {
+  huddle = Huddle(37)
+  air = air_of(each(0..=12) * 30, 12, -30)
+  downwind = air.spell.downwind()
+  for cell in huddle.cells {
+    along = 2.0 * cell.center().dot(downwind)
+    image = Point { x: along * downwind.x, y: along * downwind.y }.minus(cell.center())
+    twin = huddle.cells.first_where(other => other.center().minus(image).length() < 0.01)
+      else panic("a hexagon is symmetric")
+    expect air.heat_loss(huddle.standing, twin) == air.heat_loss(huddle.standing, cell)
+  }
+}

@@ -26,6 +26,18 @@ pub fn neighbor_count(cells: [Cell], cell: Cell) -> Int {
   cells.count(other => are_adjacent(cell, other))
 }
 
+// The fewest steps from one cell to another, through empty cells that are beside the others.
+pub fn steps_around(others: [Cell], start: Cell, goal: Cell) -> Int {
+  edge = others.flat_map(cell => copy cell.neighbors()[..]).filter(cell => not others.has(cell))
+  var reached: List<Cell> = [start]
+  for steps in 0..edge.size {
+    if reached.has(goal) { return steps }
+    reached = Set.of(edge.filter(cell => neighbor_count(reached, cell) > 0) + reached).keys()
+  }
+
+  panic("the goal can't be reached")
+}
+
 // A connected shape has no holes if cells - touching pairs + touching triples is 1, by Euler.
 pub fn has_holes(cells: [Cell]) -> Bool {
   var pairs = 0, triples = 0

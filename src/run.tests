@@ -79,3 +79,8 @@ test "a run sends the bird whose chill is worst, and counts its walk" {
 
   expect walks.sum() > 50 and state.birds.map(bird => bird.walks) == walks
 }
+
+test "a wind from 360 degrees gives the same run as one from 0" {
+  expect simulate(37, steady(180, 360.0, 12.0, -30.0), _ => {}).birds
+    == simulate(37, steady(180, 0.0, 12.0, -30.0), _ => {}).birds
+}

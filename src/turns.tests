@@ -1,6 +1,7 @@
 import random
 import ./hex { Cell }
-import ./plain_grid { has_holes, is_one_piece, neighbor_count }
+import ./plain_grid { has_holes, is_one_piece, neighbor_count, steps_around }
+import ./run
 import ./weather { Spell }
 
 fn wind(wind_from: F64, wind_speed: F64) -> Air {
@@ -33,19 +34,52 @@ test "nobody walks if everyone is comfortable, or if there's no sheltered side" 
   expect walk_of_seven([(west, 200.0)], wind(270.0, 0.0)) is none
 }
 
-// The lowest heat loss that a bird could get by moving, found by trying every cell nearby.
-fn plain_best_loss(huddle: Huddle, bird: Size, air: Air) -> F64? {
+test "a bird is comfortable at 80 watts, and no more" {
+  expect walk_of_seven([(west, 80.0)], wind(270.0, 12.0)) is none
+  expect walk_of_seven([(west, 80.000001)], wind(270.0, 12.0))?.route.first() == west
+}
+
+test "of equally cold birds, the lowest number goes" {
+  huddle = Huddle(19)
+  air = wind(F64(each(0..12) * 30), 12.0)
+  free = List.filled_by(19, bird => bird).filter(bird => best_walk(huddle, bird, air) is not none)
+  expect free.size > 1 and next_walk(huddle, List.filled(19, 150.0), air)?.bird == free[0]
+}
+
+// Watts that are this close differ only by the rounding of the arithmetic.
+const rounding_error = 1e-9
+
+data Choice { loss: F64, steps: Int }
+
+// The lowest heat loss that a bird could get by moving, and the fewest steps that get it, found by
+// trying every cell nearby.
+fn plain_choice(huddle: Huddle, bird: Size, air: Air) -> Choice? {
   start = huddle.cells[bird]
   others = huddle.cells.filter(cell => cell != start)
   if neighbor_count(others, start) == 6 or not is_one_piece(others) { return none }
   standing = huddle.without(bird)
-  Set.of(others.flat_map(cell => copy cell.neighbors()[..]))
+  warmer = Set.of(others.flat_map(cell => copy cell.neighbors()[..]))
     .keys()
     .filter(cell => not huddle.cells.has(cell) and not has_holes(others + [cell]))
     .filter(cell => cell.center().minus(start.center()).dot(air.spell.downwind()) > 0.001)
-    .map(cell => air.heat_loss(standing, cell))
-    .filter(loss => loss < air.heat_loss(standing, start))
-    .min_by(loss => loss)
+    .filter(cell => air.heat_loss(standing, cell) < air.heat_loss(standing, start) - rounding_error)
+  loss = try warmer.map(cell => air.heat_loss(standing, cell)).min_by(watts => watts)
+  steps = try warmer
+    .filter(cell => air.heat_loss(standing, cell) < loss + rounding_error)
+    .map(cell => steps_around(others, start, cell))
+    .min()
+  Choice { loss, steps }
+}
+
+fn expect_plain_choices(huddle: Huddle, air: Air) {
+  for bird in 0..huddle.cells.size {
+    choice = best_walk(huddle, bird, air).map(walk => Choice {
+      loss: air.heat_loss(huddle.without(bird), walk.route[walk.route.size - 1]),
+      steps: walk.route.size - 1,
+    })
+
+    expect choice == plain_choice(huddle, bird, air)
+  }
 }
 
 test "every bird's choice matches a search of all the cells, as the wind veers" {
@@ -53,11 +87,7 @@ test "every bird's choice matches a search of all the cells, as the wind veers" 
   var rng = random.new(u64(count)), huddle = Huddle(count)
   for _ in 0..40 {
     air = wind(F64(rng.below(24) * 15), F64(1 + rng.below(25)))
-    for bird in 0..count {
-      loss = best_walk(huddle, bird, air)
-        .map(walk => air.heat_loss(huddle.without(bird), walk.route[walk.route.size - 1]))
-      expect loss == plain_best_loss(huddle, bird, air)
-    }
+    expect_plain_choices(huddle, air)
 
     chills = List.filled_by(count, _ => rng.float() * 300.0)
     if next_walk(huddle, chills, air) is some(walk) { huddle.send(walk) }
@@ -65,5 +95,18 @@ test "every bird's choice matches a search of all the cells, as the wind veers" 
       huddle.step()
       huddle.settle()
     }
+  }
+}
+
+// In these runs, birds once walked to the mirror image of their own place, or of a nearer one.
+test "a steady wind along a line of the grid makes ties, and rounding doesn't settle them" {
+  (count, wind_from) = each((7, 180.0), (19, 30.0), (37, 300.0))
+  air = wind(wind_from, 12.0)
+  var state = run.Run(count)
+  for _ in 0..400 {
+    state.tick(air)
+    var settled = copy state.huddle
+    settled.settle()
+    if settled.walk is none { expect_plain_choices(settled, air) }
   }
 }
