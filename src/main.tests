@@ -1,5 +1,7 @@
 // These tests run the real main on a simulated machine.
-import server/scenarios { CommandResult, read_file, run_command }
+import server/scenarios { CommandResult, read_file, run_command, write_file }
+import ./fairness
+import ./run
 
 const header = "minutes,wind_from,wind_speed,temperature\n"
 const gale = "minutes,wind_from,wind_speed,temperature\n60,0,16,-22\n"
@@ -36,9 +38,53 @@ test "each row of the table adds up to the run" with scenarios {
   })
 }
 
+test "the summary and the table give the figures of a run in which birds take turns"
+    with scenarios {
+  spells = weather.parse(gale)
+  finished = run.simulate(19, spells, _ => {})
+  outside =
+    finished.birds.map(bird => F64(360 - bird.tally.inside) / 360.0).sorted_by(share => share)
+  figures = [
+    outside[0],
+    outside[18],
+    fairness.evenness(outside),
+    fairness.evenness(finished.birds.map(bird => bird.heat_lost)),
+    fairness.if_nobody_moved(19, spells)[59],
+  ].map(report.percent)
+  expect Set.of(figures).size == 5  // So none can pass for another.
+
+  with_tool(() => {
+    expect run_command("gale -n 19 --table ticks").stderr == """
+      19 birds, 360 ticks, {finished.birds.sum(bird => bird.walks)} walks
+      Time outside: from {figures[0]} to {figures[1]} of the run
+      Evenness of time outside: {figures[2]}
+      Evenness of heat lost: {figures[3]} ({figures[4]} if nobody moved)
+
+      """
+
+    rows = (read_file("ticks") else panic("it was saved")).lines()[1..]
+    for index, bird in finished.birds {
+      ticks = "{bird.tally.inside},{bird.tally.edge},{bird.tally.walking}"
+      expect rows[index] == "{index + 1},{ticks},{bird.walks},{bird.heat_lost.to_fixed(1)}"
+    }
+  })
+}
+
+const readme: Str = embed "../README.md"
+const winter_night: Str = embed "../weather/winter-night.csv"
+
+test "the README's example prints what the README says" with scenarios {
+  with_tool(() => {
+    summary = run_command("- --birds 37", input: winter_night).stderr
+    expect readme.contains("\n\n    {summary.lines().join("\n    ")}\n\n")
+  })
+}
+
 test "bad input is refused, and says why" with scenarios {
   with_tool(() => {
     expect run_command("x -n 7") == refusal("\"x\": no such file or folder")
+    write_file("latin", concat([gale, [u8(0xb0)]]))
+    expect run_command("latin -n 7") == refusal("the weather isn't UTF-8 text")
     expect run_command("- -n 7", input: header)
       == refusal("in the weather, there are no rows of weather")
     expect run_command("- -n 7", input: "{header}5,400,3,-20\n")
@@ -70,6 +116,26 @@ test "any of the birds can be followed, and no other" with scenarios {
     expect run_command("gale -n 7 --follow 7").stdout.contains("class='tag'>7<")
     wrong = run_command(each("gale -n 7 --follow 0", "gale -n 7 --follow 8"))
     expect wrong.exit_code == 2 and wrong.stderr.contains("--follow must be from 1 to the number")
+  })
+}
+
+test "without --follow, the first bird that walks is followed" with scenarios {
+  record = "{header}30,{each(0, 100, 200, 270)},16,-22\n"
+  var walkers = List<Size>()
+  _ = run.simulate(19, weather.parse(record), now => {
+    if now.huddle.walk is some(walk) { walkers.push_unique(walk.bird) }
+  })
+
+  expect walkers.size > 1 and walkers[0] > 0
+  with_tool(() => {
+    expect run_command("- -n 19", input: record)
+      == run_command("- -n 19 --follow {walkers[0] + 1}", input: record)
+  })
+}
+
+test "if nobody walks, bird 1 is followed" with scenarios {
+  with_tool(() => {
+    expect run_command("- -n 19", input: "{header}5,0,0,-22\n").stdout.contains("class='tag'>1<")
   })
 }
 
