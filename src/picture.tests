@@ -1,16 +1,17 @@
 // These tests play the finished SVG as a viewer would, and compare it with the run.
 import ./fairness
-import ./hex { Point }
+import ./hex { Cell, Point }
+import ./huddle { Huddle }
 import ./report
-import ./weather { Spell }
 import ./run
+import ./weather { Spell }
 
 const veering = [
   Spell { minutes: 20, wind_from: 270.0, wind_speed: 12.0, temperature: -30.0 },
   Spell { minutes: 15, wind_from: 20.0, wind_speed: 20.0, temperature: -35.0 },
 ]
 
-data Animation { ticks: List<Int>, values: List<Text> }
+data Animation { ticks: List<Int>, values: List<Text>, is_smooth: Bool }
 
 fn after(text: Str, mark: Str) -> Str {
   from text
@@ -18,13 +19,42 @@ fn after(text: Str, mark: Str) -> Str {
   text.cut_text(mark).1 else panic("there's no {mark}")
 }
 
+fn before(text: Str, mark: Str) -> Str {
+  from text
+
+  text.cut_text(mark).0
+}
+
 fn attribute(text: Str, name: Str) -> Text { after(text, " {name}='").cut('\'').0 }
 
 fn float(text: Str) -> F64 { text.to_float() else panic("{text} isn't a number") }
 
-// Reads the first animation of an attribute after an id, in a picture that plays a tick a second.
+fn numbers(text: Str) -> List<F64> { text.replace(",", " ").words().map(word => float(word)) }
+
+// The points of the first polyline.
+fn points(text: Str) -> List<Point> {
+  numbers(attribute(text, "points")).chunks(2).map(pair => Point { x: pair[0], y: pair[1] })
+}
+
+// The place and size of the first rectangle.
+fn rect(text: Str) -> Area {
+  sides = ["x", "y", "width", "height"].map(name => float(attribute(text, name)))
+  Area { x: sides[0], y: sides[1], width: sides[2], height: sides[3] }
+}
+
+// The color of the swatch that comes before these words in a key.
+fn key_color(picture: Str, words: Str) -> Text {
+  swatches = before(picture, ">{words}</text>").split_text("<rect").list()
+  attribute(swatches[swatches.size - 1], "fill")
+}
+
 fn animation(picture: Str, id: Str, name: Str) -> Animation {
-  element = after(after(picture, "id='{id}'"), "attributeName='{name}'")
+  first_animation(after(picture, "id='{id}'"), name)
+}
+
+// Reads the first animation of an attribute, in a picture that plays a tick a second.
+fn first_animation(text: Str, name: Str) -> Animation {
+  element = after(text, "attributeName='{name}'")
   seconds = float(attribute(element, "dur").trim_suffix("s"))
   ticks = attribute(element, "keyTimes").split(';').map(time => {
     (float(time) * seconds).round().to_int() else panic("a time is finite")
@@ -32,21 +62,26 @@ fn animation(picture: Str, id: Str, name: Str) -> Animation {
 
   values: List<Text> = attribute(element, "values").split(';').map(value => "{value}")
   expect ticks.size == values.size and ticks[0] == 0 and ticks.is_sorted()
-  Animation { ticks, values }
+  Animation { ticks, values, is_smooth: attribute(element, "calcMode") == "linear" }
 }
 
 fn Animation.latest(self, tick: Int) -> Int { @ticks.partition_point(time => time <= tick) - 1 }
 
 // One of the numbers in the value, blended between the keys on either side.
 fn Animation.number_at(self, tick: Int, index: Int = 0) -> F64 {
+  expect @is_smooth
+
   at = @latest(tick)
   from = float(@values[at].words().list()[index])
   to = float(@values[at + 1].words().list()[index])
   from + (to - from) * F64(tick - @ticks[at]) / F64(@ticks[at + 1] - @ticks[at])
 }
 
+// The scene has 100 units to a cell.
+fn in_cells(point: Point) -> Point { Point { x: point.x / 100.0, y: point.y / 100.0 } }
+
 fn Animation.point_at(self, tick: Int) -> Point {
-  Point { x: @number_at(tick, 0) / 100.0, y: @number_at(tick, 1) / 100.0 }
+  in_cells(Point { x: @number_at(tick, 0), y: @number_at(tick, 1) })
 }
 
 test "at every tick, each bird is drawn in its cell and its tint, and one has the ring" {
@@ -58,12 +93,98 @@ test "at every tick, each bird is drawn in its cell and its tint, and one has th
   places = List.filled_by(count, bird => animation(picture, "bird-{bird + 1}", "transform"))
   tints = List.filled_by(count, bird => animation(picture, "bird-{bird + 1}", "fill"))
   expect animation(picture, "followed", "transform") == places[followed]
-  _ = run.simulate(count, veering, now => {
+  expect not tints.any(tint => tint.is_smooth)
+  finished = run.simulate(count, veering, now => {
     for bird, cell in now.huddle.cells {
       expect places[bird].point_at(now.ticks).minus(cell.center()).length() < 0.001
       expect tints[bird].values[tints[bird].latest(now.ticks)]
         == scene.tint(recording.shade_of(now.birds[bird].chill))
     }
+  })
+
+  // A viewer that doesn't animate shows the end.
+  for bird, cell in finished.huddle.cells {
+    drawn = after(picture, "id='bird-{bird + 1}'")
+    place = numbers(before(after(drawn, "translate("), ")"))
+    expect in_cells(Point { x: place[0], y: place[1] }).minus(cell.center()).length() < 0.001
+    expect attribute(drawn, "fill") == scene.tint(recording.shade_of(finished.birds[bird].chill))
+  }
+}
+
+// How much more red than blue a color such as #ff8800 has.
+fn redness(color: Str) -> Int {
+  channels = [1, 5].map(at => color[at..at + 2].parse_digits(16) else panic("{color} isn't hex"))
+  Int(channels[0]) - Int(channels[1])
+}
+
+test "a warm bird is orange and a cold one is blue, as the key says" {
+  // In this calm, the middle bird of seven loses 36 W. A lone bird in the wind loses over 300.
+  calm = Spell { minutes: 30, wind_from: 0.0, wind_speed: 0.0, temperature: -22.0 }
+  picture = draw(recording.record(7, [calm]), 0, 1.0)
+  sheltered = attribute(after(picture, "id='bird-1'"), "fill")
+  exposed = attribute(after(draw(recording.record(1, veering), 0, 1.0), "id='bird-1'"), "fill")
+  expect redness(sheltered) > 100 and redness(exposed) < -100
+
+  key = after(before(picture, ">cold</text>"), "class='panel' {key_area.attributes()}")
+  swatches = key.split_text("<rect").list()[1..]
+  colors = swatches.map(swatch => attribute(swatch, "fill"))
+  expect colors.first() == sheltered and colors.last() == exposed
+  for at in 1..swatches.size {
+    expect rect(swatches[at - 1]).x < rect(swatches[at]).x
+    expect redness(colors[at - 1]) > redness(colors[at])
+  }
+
+  (warm, cold) = key.cut_text(">warm</text>")
+  expect float(attribute(after(warm, "<text"), "x")) < rect(swatches[0]).x
+  expect float(attribute(cold else "", "x")) > rect(swatches[swatches.size - 1]).x
+}
+
+test "at every tick, the trail runs through the followed bird's cells, and ends at its feet" {
+  followed = each(0..7)
+  trail = after(draw(recording.record(7, veering), followed, 1.0), "class='trail'")
+  corners = points(trail)
+  dash = numbers(attribute(trail, "stroke-dasharray"))
+  offset = first_animation(trail, "stroke-dashoffset")
+  var way: List<Cell> = [Huddle(7).cells[followed]]
+  _ = run.simulate(7, veering, now => {
+    if way.last() != now.huddle.cells[followed] { way.push(now.huddle.cells[followed]) }
+    expect dash[0] - offset.number_at(now.ticks) == 100.0 * F64(way.size - 1)
+  })
+
+  // The gap is long enough that a second dash never shows.
+  expect way.size > 1 and corners.size == way.size and dash[1] >= dash[0]
+  for at, cell in way {
+    expect in_cells(corners[at]).minus(cell.center()).length() < 0.001
+  }
+}
+
+test "at every tick, the strip has the key's color for what the followed bird is doing" {
+  followed = each(0..7)
+  picture = draw(recording.record(7, veering), followed, 1.0)
+  expect picture.contains("class='heading followed'>Bird {followed + 1}<")
+
+  colors = ["inside", "on the edge", "walking"].map(words => key_color(picture, words))
+  expect Set.of(colors).size == 3
+
+  parts =
+    before(after(picture, "clip-path='url(#timeline)'"), "</g>").split_text("<rect").list()[1..]
+  uncovered = animation(picture, "timeline", "width")
+  tick_width = timeline_area.width / 210.0
+  var earlier = run.Tally {}
+  _ = run.simulate(7, veering, now => {
+    tally = now.birds[followed].tally
+    role = [
+      tally.inside > earlier.inside,
+      tally.edge > earlier.edge,
+      tally.walking > earlier.walking,
+    ].find(true) else panic("a tick is counted")
+    x = timeline_area.x + (F64(now.ticks) - 0.5) * tick_width
+    expect parts
+        .filter(part => rect(part).x < x < rect(part).right())
+        .map(part => attribute(part, "fill"))
+      == [colors[role]]
+    expect (uncovered.number_at(now.ticks) - F64(now.ticks) * tick_width).abs() < 0.01
+    earlier = tally
   })
 }
 
