@@ -24,3 +24,8 @@ test "each spell's report gives way to the next" {
   expect second?.contains("keyTimes='0.00000;0.30000;1' values='hidden;visible;visible'") == true
   expect drawn.count("#arrow") == 1
 }
+
+test "a report gives the temperature, and its arrow turns with the wind" {
+  drawn = weather_report([wind(230.0, 12.0)], ten_minutes, area)
+  expect drawn.contains(">-20 &#176;C<") and drawn.contains("rotate(230)")
+}

@@ -230,6 +230,95 @@ test "the line of evenness ends at the figure that's written under it" {
   expect (drawn - evenness).abs() < 0.001
 }
 
+// The baseline of the first label that has just these words.
+fn label_y(text: Str, words: Str) -> F64 {
+  labels = before(text, ">{words}</text>").split_text("<text").list()
+  float(attribute(labels[labels.size - 1], "y"))
+}
+
+test "each bar is in its bird's row and the key's colors, and the followed bird's is outlined" {
+  (count, followed) = each((1, 0), (19, 0), (19, 11), (60, 59))
+  picture = draw(recording.record(count, veering), followed, 1.0)
+  chart = before(after(picture, "Everyone's time outside"), "How evenly")
+  rows = chart.split_text("<g transform='translate(").list()[1..]
+  expect rows.size == count
+
+  outline = rect(after(chart, "class='outline'"))
+  for bird, row in rows {
+    corner = numbers(before(row, ")"))
+    scale = numbers(before(after(row, "scale("), ")"))
+    middle = corner[1] + scale[1] / 2.0
+    expect corner[0] == bars_area.x and (scale[0] * 210.0 - bars_area.width).abs() < 0.01
+    expect (outline.y < middle < outline.bottom()) == (bird == followed)
+    if bird == followed or chart.contains(">{bird + 1}</text>") {
+      expect (label_y(chart, "{bird + 1}") - 4.0 - middle).abs() < 0.01
+    }
+
+    // The edge's part is drawn second, so it covers the start of the other.
+    outside = after(row, "id='outside-{bird + 1}'")
+    expect attribute(outside, "fill") == key_color(picture, "walking")
+    expect attribute(after(outside, "id='edge-{bird + 1}'"), "fill")
+      == key_color(picture, "on the edge")
+  }
+}
+
+test "at every minute, each line of evenness reads as its own figure on the axis" {
+  // The second wind is so strong that the lines fall below 50%, and the axis has to start at 0.
+  (count, spells, floor) = each(
+    (19, veering[..].map(spell => spell), 0.5),
+    (60, veering.map(spell => Spell { ..spell, wind_speed: 5000.0 }), 0.0),
+  )
+  chart = after(draw(recording.record(count, spells), 0, 1.0), "How evenly the cold is shared")
+  top = label_y(chart, "100%") - 4.0
+  bottom = label_y(chart, report.percent(floor)) - 4.0
+  expect top == evenness_area.y and bottom == evenness_area.bottom()
+
+  var taking_turns = List<F64>()
+  _ = run.simulate(count, spells, now => {
+    if now.ticks % 6 == 0 {
+      taking_turns.push(fairness.evenness(now.birds.map(bird => bird.heat_lost)))
+    }
+  })
+
+  standing_still = fairness.if_nobody_moved(count, spells)
+  expect report.percent(taking_turns[34]) != report.percent(standing_still[34])
+
+  (class, words, figures) = each(
+    ("turns", "taking turns, ends at", taking_turns),
+    ("still", "standing still,", standing_still),
+  )
+  line = points(after(chart, "class='{class}'"))
+  expect line.size == 35
+  for minute, point in line {
+    expect (point.x - evenness_area.across(F64(minute + 1) / 35.0)).abs() < 0.01
+    expect (1.0 - (1.0 - floor) * (point.y - top) / (bottom - top) - figures[minute]).abs() < 0.001
+    expect top <= point.y <= bottom
+  }
+
+  key = before(after(chart, "<path class='{class}'"), "</text>")
+  expect key.ends_with(">{words} {report.percent(figures[34])}")
+}
+
+test "at every minute, the map's dot has gone the way that the huddle has" {
+  map = after(draw(recording.record(19, veering), 0, 1.0), "class='way'")
+  var centers: List<Point> = [Huddle(19).center()]
+  _ = run.simulate(19, veering, now => {
+    if now.ticks % 6 == 0 { centers.push(now.huddle.center()) }
+  })
+
+  way = points(map)
+  dot = first_animation(map, "transform")
+  scale = way[35].minus(way[0]).length() / centers[35].minus(centers[0]).length()
+  for minute, center in centers {
+    expect Point { x: dot.number_at(minute * 6, 0), y: dot.number_at(minute * 6, 1) }.minus(
+      way[minute]
+    ).length() < 1e-9
+    moved = center.minus(centers[0])
+    drawn = way[minute].minus(way[0])
+    expect drawn.minus(Point { x: moved.x * scale, y: moved.y * scale }).length() < 0.05
+  }
+}
+
 test "the most extreme weather still draws with finite numbers" {
   spell = Spell {
     minutes: 2,
