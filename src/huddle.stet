@@ -1,7 +1,7 @@
 // Where each bird is, and the only ways in which one can move. A bird is its position in `cells`.
 import ./cluster { Cluster }
 import ./hex { Cell, Point, touches }
-import ./rim { is_route }
+import ./rim { is_on_rim, is_route }
 
 // A billion birds would take terabytes of memory, so no run that could finish is refused.
 pub type BirdCount = Int where 1 <= it <= 1_000_000_000
@@ -86,6 +86,8 @@ pub fn Huddle.without(self, bird: Size) -> Cluster {
     result.has(cell) == (cell != @cells[bird] and @standing.has(cell))
   }
 
+  claim is_on_rim(@cells[bird], result)
+
   var others = @standing
   others.remove(@cells[bird])
   others
@@ -107,11 +109,15 @@ pub spec fn Huddle.is_possible(self, walk: Walk) -> Bool {
     and walk.route[0] == @cells[walk.bird]
 }
 
-// Each bird is where it was, unless it's the walker and has stepped into an empty cell beside it.
+// Each bird is where it was, unless it's the walker and has stepped into an empty cell beside it,
+// on the edge of the standing birds.
 pub spec fn is_one_step(before: [Cell], after: Huddle) -> Bool {
   after.cells.size == before.size and every bird, cell in after.cells {
     cell == before[bird]
-      or (after.is_walking(bird) and touches(before[bird], cell) and not before.has(cell))
+      or (after.is_walking(bird)
+        and touches(before[bird], cell)
+        and not before.has(cell)
+        and is_on_rim(cell, after.standing))
   }
 }
 

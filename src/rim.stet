@@ -2,12 +2,18 @@
 import ./cluster { Cluster }
 import ./hex { Cell, touches }
 
-// A route goes from cell to touching cell, avoids the others, and ends beside one of them.
+// The rim is the empty cells that share a side with one of the others.
+pub spec fn is_on_rim(cell: Cell, others: Cluster) -> Bool {
+  not others.has(cell) and any other in others.cells { touches(cell, other) }
+}
+
+// A route goes from cell to touching cell without leaving the rim, and ends where the bird won't
+// close off a hole.
 pub spec fn is_route(route: [Cell], others: Cluster) -> Bool {
   route.size > 0
-    and (every cell in route { not others.has(cell) })
+    and (every cell in route { is_on_rim(cell, others) })
     and (every at in 1..route.size { touches(route[at - 1], route[at]) })
-    and (any other in others.cells { touches(route[route.size - 1], other) })
+    and others.has_one_arc(route[route.size - 1])
 }
 
 pub type Rim {
@@ -17,15 +23,14 @@ pub type Rim {
   pub readonly came_from: Map<Cell, Cell>,
 }
   claim every cell, previous in @came_from {
-    not @others.has(cell)
+    is_on_rim(cell, @others)
       and @came_from.has(previous)
       and (cell == @start or touches(previous, cell))
-      and (cell == @start or any other in @others.cells { touches(cell, other) })
   }
 
-// Searches breadth first from the empty cell `start`.
+// Searches breadth first from `start`.
 pub fn Rim.new(take others: Cluster, start: Cell) -> Rim {
-  proved require not others.has(start)
+  proved require is_on_rim(start, others)
   claim result.start == start and identical(result.others, old others)
 
   var came_from = Map<Cell, Cell>(), done = 0
@@ -44,16 +49,21 @@ pub fn Rim.new(take others: Cluster, start: Cell) -> Rim {
   Rim { others, start, came_from }
 }
 
-// Returns the cells where the bird could settle without closing off a hole, nearest first.
+// Whether the bird can reach a cell, and settle there without closing off a hole.
+pub spec fn Rim.is_place(self, cell: Cell) -> Bool {
+  @came_from.has(cell) and cell != @start and @others.has_one_arc(cell)
+}
+
+// Returns the cells where the bird could settle, nearest first.
 pub fn Rim.places(self) -> List<Cell> {
-  claim every place in result { @came_from.has(place) and place != @start }
+  claim every place in result { @is_place(place) }
 
   @came_from.keys().filter(cell => cell != @start and @others.has_one_arc(cell))
 }
 
 // Returns a shortest route along the rim, including both of its ends.
 pub fn Rim.route_to(self, place: Cell) -> List<Cell> {
-  proved require @came_from.has(place) and place != @start
+  proved require @is_place(place)
   claim is_route(result, @others)
   claim result.size >= 2 and result[0] == @start and result[result.size - 1] == place
 
