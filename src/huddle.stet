@@ -121,9 +121,22 @@ pub spec fn is_one_step(before: [Cell], after: Huddle) -> Bool {
   }
 }
 
+// The same bird is on the same route, and has one cell fewer to go.
+pub spec fn Huddle.has_advanced(self, before: Walk) -> Bool {
+  before.route.size > 1
+    and @walk is some(walk)
+    and walk.bird == before.bird
+    and walk.route == before.route[1..]
+}
+
 // Moves the walker, if there is one, to the next cell of its route.
 pub fn Huddle.step(edit self) {
   claim is_one_step(old @cells, self)
+  claim if (old @walk) is some(walk) and walk.route.size > 1 {
+    @has_advanced(walk)
+  } else {
+    @cells == old @cells and @walk == old @walk
+  }
 
   if edit @walk is some(walk) and walk.route.size > 1 {
     _ = walk.route.remove(0)
@@ -134,9 +147,17 @@ pub fn Huddle.step(edit self) {
 // A walker that has reached its new place stands there.
 pub fn Huddle.settle(edit self) {
   claim @cells == old @cells
+  claim @walk == if (old @walk) is some(walk) and walk.route.size == 1 { none } else { old @walk }
 
   if @walk is some(walk) and walk.route.size == 1 {
     @standing.add(walk.route[0])
     @walk = none
   }
+}
+
+// Returns the huddle as `settle` would leave it, for claims and tests.
+pub fn Huddle.settled(self) -> Huddle {
+  var after = copy self
+  after.settle()
+  after
 }

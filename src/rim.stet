@@ -1,4 +1,6 @@
 // Finds where a bird can walk: the empty cells that run around the edge of the others.
+part proofs/rim
+
 import ./cluster { Cluster }
 import ./hex { Cell, touches }
 
@@ -28,14 +30,25 @@ pub type Rim {
       and (cell == @start or touches(previous, cell))
   }
 
+  // Following `came_from` always leads to an earlier entry, and so to the start.
+  claim every cell, previous in @came_from {
+    cell == @start or order(@came_from, previous) < order(@came_from, cell)
+  }
+
+spec fn order(came_from: Map<Cell, Cell>, cell: Cell) -> Int { came_from.position(cell) else 0 }
+
 // Searches breadth first from `start`.
 pub fn Rim.new(take others: Cluster, start: Cell) -> Rim {
   proved require is_on_rim(start, others)
+  claim terminates
   claim result.start == start and identical(result.others, old others)
 
   var came_from = Map<Cell, Cell>(), done = 0
   came_from[start] = start
   while done < came_from.size {
+    decreases 6 * others.cells.size - done
+
+    proof rim_is_finite(came_from, others)
     from = came_from.key_at(done)
     for next in from.neighbors() {
       if not came_from.has(next) and not others.has(next) and others.is_beside(next) {
@@ -64,11 +77,16 @@ pub fn Rim.places(self) -> List<Cell> {
 // Returns a shortest route along the rim, including both of its ends.
 pub fn Rim.route_to(self, place: Cell) -> List<Cell> {
   proved require @is_place(place)
+  claim terminates
   claim is_route(result, @others)
   claim result.size >= 2 and result[0] == @start and result[result.size - 1] == place
 
   var route: List<Cell> = [place]
-  while route[0] != @start { route.insert(0, @came_from[route[0]]) }
+  while route[0] != @start {
+    decreases order(@came_from, route[0])
+
+    route.insert(0, @came_from[route[0]])
+  }
 
   route
 }

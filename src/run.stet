@@ -1,6 +1,6 @@
 // Takes a huddle through a record of weather, a tick at a time, and keeps each bird's account.
 import ./heat { Air }
-import ./huddle { BirdCount, Huddle, Role, is_one_step }
+import ./huddle { BirdCount, Huddle, Role, Walk, is_one_step }
 import ./turns
 import ./weather { Spell, ticks_per_minute }
 
@@ -53,6 +53,9 @@ pub fn Run.tick(edit self, air: Air) {
   claim @ticks == old @ticks + 1
   claim is_one_step(old @huddle.cells, @huddle)
 
+  // A walker never waits, turns back or changes its route, whatever the weather does.
+  claim if (old @huddle.walk) is some(walk) and walk.route.size > 1 { @huddle.has_advanced(walk) }
+
   @huddle.settle()
   if @huddle.walk is none
       and turns.next_walk(@huddle, @birds.map(bird => bird.chill), air) is some(walk) {
@@ -71,8 +74,27 @@ pub fn Run.tick(edit self, air: Air) {
   @ticks += 1
 }
 
+// This is only here for its claim: in any weather, a walker stands in its new place after one tick
+// for each step of its route.
+pub fn walker_arrives(take state: Run, walk: Walk, airs: [Air]) -> Bool {
+  proved require state.huddle.walk == walk and airs.size == walk.route.size - 1
+  claim result
+
+  for done, air in airs {
+    invariant state.huddle.walk is some(now)
+      and now.bird == walk.bird
+      and now.route == walk.route[done..]
+
+    state.tick(air)
+  }
+
+  settled = state.huddle.settled()
+  settled.walk is none and settled.cells[walk.bird] == walk.route[airs.size]
+}
+
 // Runs the whole record, and shows `watch` the state after each tick.
 pub fn simulate(count: BirdCount, spells: [Spell], watch: fn(Run)) -> Run {
+  claim terminates
   claim result.huddle.cells.size == count
   claim every bird in result.birds {
     bird.tally.inside + bird.tally.edge + bird.tally.walking
