@@ -46,6 +46,10 @@ pub fn Cluster.is_beside(self, cell: Cell) -> Bool {
 
 // How many of a cell's six sides have no neighbor.
 pub fn Cluster.open_sides(self, cell: Cell) -> Int {
+  claim (result == 0) == every other: Cell {
+    if touches(cell, other) { @has(other) }
+  }
+
   cell.neighbors().count(neighbor => not @has(neighbor))
 }
 

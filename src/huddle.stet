@@ -105,6 +105,7 @@ pub fn Huddle.send(edit self, take walk: Walk) {
 pub spec fn Huddle.is_possible(self, walk: Walk) -> Bool {
   walk.bird < @cells.size
     and @can_leave(walk.bird)
+    and walk.route.size >= 2
     and is_route(walk.route, @without(walk.bird))
     and walk.route[0] == @cells[walk.bird]
 }

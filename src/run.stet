@@ -1,5 +1,6 @@
 // Takes a huddle through a record of weather, a tick at a time, and keeps each bird's account.
 import ./heat { Air }
+import ./hex { Cell, touches }
 import ./huddle { BirdCount, Huddle, Role, Walk, is_one_step }
 import ./turns
 import ./weather { Spell, ticks_per_minute }
@@ -38,6 +39,23 @@ fn Tally.counting(self, role: Role) -> Tally {
   }
 }
 
+// What a bird did in a tick, judged only by where the birds were before and after it. It walked if
+// it moved, and was inside if birds that didn't move were on all six sides of it.
+spec fn observed_role(before: [Cell], after: [Cell], bird: Int) -> Role {
+  if after.get(bird) != before.get(bird) { return :walking }
+  is_surrounded = after.get(bird) is some(here) and every side: Cell {
+    if touches(here, side) { before.has(side) and after.has(side) }
+  }
+
+  if is_surrounded { :inside } else { :edge }
+}
+
+spec fn is_counted_as(role: Role, before: Tally, after: Tally) -> Bool {
+  after.inside - before.inside == (if role == :inside { 1 } else { 0 })
+    and after.edge - before.edge == (if role == :edge { 1 } else { 0 })
+    and after.walking - before.walking == (if role == :walking { 1 } else { 0 })
+}
+
 pub fn kilojoules(watts: F64, ticks: Int) -> F64 {
   watts * F64(ticks) * 60.0 / F64(ticks_per_minute) / 1000.0
 }
@@ -53,6 +71,15 @@ pub fn Run.tick(edit self, air: Air) {
   claim @ticks == old @ticks + 1
   claim is_one_step(old @huddle.cells, @huddle)
 
+  // Each bird's tick is counted under what it really did.
+  claim every index, bird in @birds {
+    is_counted_as(
+      observed_role(old @huddle.cells, @huddle.cells, index),
+      (old @birds)[index].tally,
+      bird.tally,
+    )
+  }
+
   // A walker never waits, turns back or changes its route, whatever the weather does.
   claim if (old @huddle.walk) is some(walk) and walk.route.size > 1 { @huddle.has_advanced(walk) }
 
@@ -64,6 +91,14 @@ pub fn Run.tick(edit self, air: Air) {
   }
 
   @huddle.step()
+  prove every index in 0..@birds.size {
+    @huddle.is_walking(index) == (@huddle.cells[index] != (old @huddle.cells)[index])
+  }
+
+  prove every cell: Cell {
+    @huddle.standing.has(cell) == ((old @huddle.cells).has(cell) and @huddle.cells.has(cell))
+  }
+
   for index, edit bird in @birds {
     watts = air.heat_loss(@huddle.standing, @huddle.cells[index])
     bird.chill += (watts - bird.chill) / chill_lag_ticks
