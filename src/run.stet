@@ -83,6 +83,33 @@ pub fn Run.tick(edit self, air: Air) {
   // A walker never waits, turns back or changes its route, whatever the weather does.
   claim if (old @huddle.walk) is some(walk) and walk.route.size > 1 { @huddle.has_advanced(walk) }
 
+  // Otherwise a bird that sets off is cold, and takes the first step of its best walk.
+  spec settled = (old @huddle).settled()
+  spec chills = (old @birds).map(bird => bird.chill)
+  claim if settled.walk is none and @huddle.walk is some(walk) {
+    chills[walk.bird] > 80.0
+      and turns.best_walk(settled, walk.bird, air) is some(best)
+      and @huddle.has_advanced(best)
+  }
+
+  // No free bird was passed over, going by the chills that the birds really had.
+  claim if settled.walk is none {
+    every index in 0..chills.size {
+      if turns.goes_first(index, @huddle.walk?.bird, chills) {
+        turns.best_walk(settled, index, air) is none
+      }
+    }
+  }
+
+  // Each bird's chill goes a thirtieth of the way to the heat loss in its own cell.
+  claim every index, bird in @birds {
+    identical(
+      bird.chill,
+      chills[index]
+        + (air.heat_loss(@huddle.standing, @huddle.cells[index]) - chills[index]) / 30.0,
+    )
+  }
+
   @huddle.settle()
   if @huddle.walk is none
       and turns.next_walk(@huddle, @birds.map(bird => bird.chill), air) is some(walk) {

@@ -64,8 +64,7 @@ test "a run sends the bird whose chill is worst, and counts its walk" {
   air = Air(steady(1, 300.0, 14.0, -30.0)[0])
   var state = Run(19), walks = List.filled(19, 0)
   for _ in 0..600 {
-    var settled = copy state.huddle
-    settled.settle()
+    settled = state.huddle.settled()
     chills = state.birds.map(bird => bird.chill)
     state.tick(air)
 

@@ -39,21 +39,25 @@ pub fn next_walk(huddle: Huddle, chills: [F64], air: Air) -> Walk? {
   claim if result is some(walk) {
     huddle.is_possible(walk)
       and best_walk(huddle, walk.bird, air) == walk
-      and chills[walk.bird] > comfortable_chill
+      and chills[walk.bird] > 80.0
   }
 
-  // No free bird is colder than the one that's sent. If none is sent, no free bird is cold.
-  claim every bird, chill in chills {
-    if chill > chill_to_beat(result, chills) { best_walk(huddle, bird, air) is none }
+  // No free bird has a better right to go than the one that's sent.
+  claim every bird in 0..chills.size {
+    if goes_first(bird, result?.bird, chills) { best_walk(huddle, bird, air) is none }
   }
 
   var coldest: Walk? = none, worst_chill = comfortable_chill
   for bird, chill in chills {
     invariant worst_chill >= comfortable_chill
-    invariant identical(worst_chill, chill_to_beat(coldest, chills))
+    invariant if coldest is some(walk) {
+      walk.bird < bird and identical(worst_chill, chills[walk.bird])
+    } else {
+      identical(worst_chill, comfortable_chill)
+    }
 
     invariant every earlier in 0..bird {
-      if chills[earlier] > worst_chill { best_walk(huddle, earlier, air) is none }
+      if goes_first(earlier, coldest?.bird, chills) { best_walk(huddle, earlier, air) is none }
     }
 
     if chill > worst_chill and best_walk(huddle, bird, air) is some(walk) {
@@ -65,6 +69,12 @@ pub fn next_walk(huddle: Huddle, chills: [F64], air: Air) -> Walk? {
   coldest
 }
 
-spec fn chill_to_beat(sent: Walk?, chills: [F64]) -> F64 {
-  if sent is some(walk) and walk.bird < chills.size { chills[walk.bird] } else { comfortable_chill }
+// Whether a bird is colder than the one that's sent, or as cold with a lower number. If none is
+// sent, it's whether the bird is cold at all. The 80 W is from the notes, so that it checks the
+// constant.
+pub spec fn goes_first(bird: Int, sent: Size?, chills: [F64]) -> Bool {
+  chill = chills.get(bird) else return false
+  rival = sent else return chill > 80.0
+  chills.get(rival) is some(rival_chill)
+    and (chill > rival_chill or (chill == rival_chill and bird < rival))
 }

@@ -105,8 +105,7 @@ test "a steady wind along a line of the grid makes ties, and rounding doesn't se
   var state = run.Run(count)
   for _ in 0..400 {
     state.tick(air)
-    var settled = copy state.huddle
-    settled.settle()
+    settled = state.huddle.settled()
     if settled.walk is none { expect_plain_choices(settled, air) }
   }
 }
