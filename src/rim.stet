@@ -30,10 +30,20 @@ pub type Rim {
       and (cell == @start or touches(previous, cell))
   }
 
+  // The search missed nothing: no step along the rim leads out of the cells that it found.
+  claim @came_from.has(@start)
+  claim every cell, _ in @came_from { is_explored(cell, @came_from, @others) }
+
   // Following `came_from` always leads to an earlier entry, and so to the start.
   claim every cell, previous in @came_from {
     cell == @start or order(@came_from, previous) < order(@came_from, cell)
   }
+
+spec fn is_explored(cell: Cell, came_from: Map<Cell, Cell>, others: Cluster) -> Bool {
+  every next: Cell {
+    if touches(cell, next) and is_on_rim(next, others) { came_from.has(next) }
+  }
+}
 
 spec fn order(came_from: Map<Cell, Cell>, cell: Cell) -> Int { came_from.position(cell) else 0 }
 
@@ -47,6 +57,9 @@ pub fn Rim.new(take others: Cluster, start: Cell) -> Rim {
   came_from[start] = start
   while done < came_from.size {
     decreases 6 * others.cells.size - done
+    invariant every cell, _ in came_from {
+      if order(came_from, cell) < done { is_explored(cell, came_from, others) }
+    }
 
     proof rim_is_finite(came_from, others)
     from = came_from.key_at(done)
@@ -69,7 +82,7 @@ pub spec fn Rim.is_place(self, cell: Cell) -> Bool {
 
 // Returns the cells where the bird could settle, nearest first.
 pub fn Rim.places(self) -> List<Cell> {
-  claim every place in result { @is_place(place) }
+  claim every cell: Cell { result.has(cell) == @is_place(cell) }
 
   @came_from.keys().filter(cell => cell != @start and @others.has_one_arc(cell))
 }

@@ -1,8 +1,9 @@
 // Decides whose turn it is to walk, and where that bird settles. Nothing here aims at fairness: a
 // bird only looks for a warmer place for itself.
 import ./heat { Air }
+import ./hex { Cell }
 import ./huddle { Huddle, Walk }
-import ./rim { Rim }
+import ./rim { Rim, finds_every_route }
 
 // A bird's chill is the watts that it has been losing lately. Up to this, it's content to stay.
 pub const comfortable_chill = 80.0
@@ -10,28 +11,90 @@ pub const comfortable_chill = 80.0
 // A step straight across the wind isn't downwind, whichever way its sine is rounded.
 const least_progress = 1e-6
 
+fn is_downwind(from: Cell, to: Cell, air: Air) -> Bool {
+  to.center().minus(from.center()).dot(air.spell.downwind()) > least_progress
+}
+
 // Returns the walk that a bird would take, or none if it isn't free. Its new place is the warmest
 // one downwind, and the nearest of those that are equally warm.
 pub fn best_walk(huddle: Huddle, bird: Size, air: Air) -> Walk? {
   proved require bird < huddle.cells.size
   claim if result is some(walk) { walk.bird == bird and huddle.is_possible(walk) }
 
-  // No bird is sent to a colder place than the one it leaves.
+  // A bird only sets off in a wind, for a place that's downwind and warmer than the one it leaves.
+  spec start = huddle.cells[bird]
   claim if result is some(walk) {
-    air.heat_loss(huddle.without(bird), walk.route[walk.route.size - 1])
-      < air.heat_loss(huddle.without(bird), huddle.cells[bird])
+    air.spell.wind_speed != 0.0
+      and is_downwind(start, end_of(walk), air)
+      and air.heat_loss(huddle.without(bird), end_of(walk))
+        < air.heat_loss(huddle.without(bird), start)
+  }
+
+  // No route leads to a place downwind that's warmer than where the bird ends up, even if it stays.
+  claim if air.spell.wind_speed != 0.0 and huddle.can_leave(bird) {
+    every other: Walk {
+      if other.bird == bird
+          and huddle.is_possible(other)
+          and is_downwind(start, end_of(other), air) {
+        not (air.heat_loss(huddle.without(bird), end_of(other)) < air.heat_loss(
+          huddle.without(bird),
+          if result is some(walk) { end_of(walk) } else { start },
+        ))
+      }
+    }
   }
 
   if air.spell.is_calm() or not huddle.can_leave(bird) { return none }
   rim = Rim(huddle.without(bird), huddle.cells[bird])
-  place = try rim.places()
-    .filter(
-      cell => cell.center().minus(rim.start.center()).dot(air.spell.downwind()) > least_progress
-    )
-    .min_by(cell => air.heat_loss(rim.others, cell))
-  is_warmer = air.heat_loss(rim.others, place) < air.heat_loss(rim.others, rim.start)
-  if is_warmer { Walk { bird, route: rim.route_to(place) } } else { none }
+  prove every other: Walk {
+    if other.bird == bird and huddle.is_possible(other) {
+      rim.is_place(end_of(other)) or end_of(other) == start
+    }
+  } by {
+    finds_every_route(rim, other.route, other.route.size - 1)
+  }
+
+  place = try warmer_place(rim, air)
+  Walk { bird, route: rim.route_to(place) }
 }
+
+// Returns the warmest place downwind, if it's warmer than the start. The nearest wins a tie.
+fn warmer_place(rim: Rim, air: Air) -> Cell? {
+  claim if result is some(place) {
+    rim.is_place(place)
+      and is_downwind(rim.start, place, air)
+      and air.heat_loss(rim.others, place) < air.heat_loss(rim.others, rim.start)
+  }
+
+  claim every cell: Cell {
+    if rim.is_place(cell) and is_downwind(rim.start, cell, air) {
+      not (air.heat_loss(rim.others, cell) < air.heat_loss(rim.others, result else rim.start))
+    }
+  }
+
+  places = rim.places().filter(cell => is_downwind(rim.start, cell, air))
+  var warmest: Cell? = none, least_loss = air.heat_loss(rim.others, rim.start)
+  for at, cell in places {
+    invariant identical(least_loss, air.heat_loss(rim.others, warmest else rim.start))
+    invariant if warmest is some(place) {
+      places.has(place) and least_loss < air.heat_loss(rim.others, rim.start)
+    }
+
+    invariant every earlier in 0..at {
+      not (air.heat_loss(rim.others, places[earlier]) < least_loss)
+    }
+
+    loss = air.heat_loss(rim.others, cell)
+    if loss < least_loss {
+      warmest = cell
+      least_loss = loss
+    }
+  }
+
+  warmest
+}
+
+spec fn end_of(walk: Walk) -> Cell { walk.route.last() else hex.origin }
 
 // Returns the walk of the coldest free bird, unless that bird is comfortable.
 pub fn next_walk(huddle: Huddle, chills: [F64], air: Air) -> Walk? {

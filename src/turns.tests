@@ -1,5 +1,4 @@
 import random
-import ./hex { Cell }
 import ./plain_grid { has_holes, is_one_piece, neighbor_count, steps_around }
 import ./run
 import ./weather { Spell }

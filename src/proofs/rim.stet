@@ -21,3 +21,11 @@ spec fn around(cells: [Cell]) -> [(Int, Int)] {
   around(cells[..cells.size - 1])
     + [(q + 1, r), (q, r + 1), (q - 1, r + 1), (q - 1, r), (q, r - 1), (q + 1, r - 1)]
 }
+
+// The search finds each cell of any route that a bird could take.
+pub proof fn finds_every_route(rim: Rim, route: [Cell], at: Int) {
+  require is_route(route, rim.others), route[0] == rim.start, 0 <= at < route.size
+  claim rim.came_from.has(route[at])
+
+  if at > 0 { finds_every_route(rim, route, at - 1) }
+}
