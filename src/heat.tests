@@ -53,3 +53,20 @@ test "cells that are mirror images across the wind lose exactly the same heat" {
     expect air.heat_loss(huddle.standing, twin) == air.heat_loss(huddle.standing, cell)
   }
 }
+
+test "a wake widens behind its bird, and two wakes multiply" {
+  // This cell is 1.5 behind a bird at the origin and 0.87 to one side, so 1.73 from it.
+  air = air_of(270, 16, -22)
+  aside = 0.5 * (-0.75 / (0.925 * 0.925)).exp() / 3.0.sqrt()
+  expect (air.shelter(Huddle(1).standing, Cell { q: 1, r: 1 }) - aside).abs() < 1e-9
+
+  // Two birds in line leave 1/2 * 3/4 of the wind, and cover one side of six.
+  var pair = Cluster.new(hex.origin)
+  pair.add(Cell { q: 1, r: 0 })
+  watts = 60.0 * (0.6 + 5.0 / 6.0 * (1.0 + 6.0.sqrt()))
+  expect (air.heat_loss(pair, Cell { q: 2, r: 0 }) - watts).abs() < 1e-6
+}
+
+test "a wake reaches four cells" {
+  expect air_of(270, 10, -20).shelter(Huddle(1).standing, Cell { q: 4, r: 0 }) == 0.125
+}

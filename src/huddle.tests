@@ -33,3 +33,11 @@ test "a bird leaves, walks its route a cell at a time, and settles" {
 
   expect huddle.role(bird) == :edge and huddle.walk is none
 }
+
+test "birds are numbered outward, and leave no nearer cell empty" {
+  cells = Huddle(each(1, 5, 19, 100)).cells
+  distances = cells.map(cell => cell.squared_distance())
+  expect distances.is_sorted()
+  expect hex.disk(8)
+    .all(cell => cells.has(cell) or cell.squared_distance() >= distances[cells.size - 1])
+}

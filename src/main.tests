@@ -149,5 +149,6 @@ test "the speed sets how long the animation takes" with scenarios {
 test "an output that can't be saved is reported" with scenarios {
   with_tool(() => {
     expect run_command("gale -n 7 --table missing/ticks").exit_code == 3
+    expect run_command("gale -n 7 --out missing/picture").exit_code == 3
   })
 }

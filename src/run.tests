@@ -83,3 +83,21 @@ test "a wind from 360 degrees gives the same run as one from 0" {
   expect simulate(37, steady(180, 360.0, 12.0, -30.0), _ => {}).birds
     == simulate(37, steady(180, 0.0, 12.0, -30.0), _ => {}).birds
 }
+
+test "birds start warm, and a walker feels the wind but shelters nobody" {
+  expect Run(19).birds.all(bird => bird.chill == 0.0 and bird.heat_lost == 0.0)
+
+  // While one of two birds walks, the other loses the 336 W that a lone bird would.
+  var earlier = Run(2).birds, walking_ticks = 0
+  _ = simulate(2, steady(20, 270.0, 16.0, -22.0), now => {
+    if now.huddle.walk is some(walk) {
+      losses = [0, 1].map(bird => now.birds[bird].heat_lost - earlier[bird].heat_lost)
+      expect (losses[1 - walk.bird] - 3.36).abs() < 1e-9 and 2.0 < losses[walk.bird] < 3.0
+      walking_ticks += 1
+    }
+
+    earlier = now.birds
+  })
+
+  expect walking_ticks > 0
+}
