@@ -27,3 +27,10 @@ test "taking turns shares the cold more evenly than standing still" {
   expect of_heat_lost(run.simulate(37, spells, _ => {})) > 0.9
   expect if_nobody_moved(37, spells)[479] < 0.75
 }
+
+test "walking counts as time outside, so two birds share that equally however they walk" {
+  spells = [Spell { minutes: 2, wind_from: 90.0, wind_speed: 16.0, temperature: -22.0 }]
+  finished = run.simulate(2, spells, _ => {})
+  expect finished.birds[0].tally.walking != finished.birds[1].tally.walking
+  expect of_time_outside(finished) == 1.0
+}

@@ -230,11 +230,13 @@ test "the line of evenness ends at the figure that's written under it" {
   expect (drawn - evenness).abs() < 0.001
 }
 
-// The baseline of the first label that has just these words.
-fn label_y(text: Str, words: Str) -> F64 {
+// The attributes of the first label that has just these words.
+fn label_of(text: Str, words: Str) -> Text {
   labels = before(text, ">{words}</text>").split_text("<text").list()
-  float(attribute(labels[labels.size - 1], "y"))
+  labels[labels.size - 1]
 }
+
+fn label_y(text: Str, words: Str) -> F64 { float(attribute(label_of(text, words), "y")) }
 
 test "each bar is in its bird's row and the key's colors, and the followed bird's is outlined" {
   (count, followed) = each((1, 0), (19, 0), (19, 11), (60, 59))
@@ -317,6 +319,35 @@ test "at every minute, the map's dot has gone the way that the huddle has" {
     drawn = way[minute].minus(way[0])
     expect drawn.minus(Point { x: moved.x * scale, y: moved.y * scale }).length() < 0.05
   }
+}
+
+test "the axes are labeled to scale, and the lines are uncovered in step with the run" {
+  picture = draw(recording.record(7, veering), 0, 1.0)
+  expect picture.count(">35 min<") == 2
+
+  bars = after(picture, "Everyone's time outside")
+  for quarter, words in ["0%", "25%", "50%", "75%", "100%"] {
+    expect float(attribute(label_of(bars, words), "x")) == bars_area.across(F64(quarter) / 4.0)
+  }
+
+  tick = each(0, 70, 210)
+  edge =
+    rect(after(picture, "id='curves'")).x + animation(picture, "curves", "width").number_at(tick)
+  expect (edge - evenness_area.across(F64(tick) / 210.0)).abs() < 0.01
+}
+
+test "the snow and the report change when the weather does" {
+  picture = draw(recording.record(7, veering), 0, 1.0)
+  snow = animation(picture, "snow", "transform")
+  expect snow.ticks[..2] == [0, 120] and snow.values[..2] == ["270", "20"]
+
+  (tick, words) = each((119, "12 m/s from the west"), (120, "20 m/s from the north"))
+  shown = picture.split_text("<g visibility=").list()[1..].filter(report_text => {
+    visibility = first_animation(report_text, "visibility")
+    visibility.values[visibility.latest(tick)] == "visible"
+  })
+
+  expect shown.size == 1 and before(shown[0], "</g>").contains(words)
 }
 
 test "the most extreme weather still draws with finite numbers" {
