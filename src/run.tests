@@ -101,3 +101,11 @@ test "birds start warm, and a walker feels the wind but shelters nobody" {
 
   expect walking_ticks > 0
 }
+
+test "a walker arrives, though the wind turns right around" {
+  var state = Run(19)
+  while state.huddle.walk is none { state.tick(Air(steady(1, 270.0, 16.0, -22.0)[0])) }
+  walk = state.huddle.walk else panic("the loop waited for one")
+  airs = walk.route[1..].map(_ => Air(steady(1, 90.0, 30.0, -40.0)[0]))
+  expect airs.size > 1 and walker_arrives(state, walk, airs)
+}
