@@ -9,10 +9,10 @@
 1. The number of birds never changes.
 2. No two birds share a cell.
 3. A bird leaves only if the others remain connected.
-4. A bird walks only through empty cells, one cell at a time.
-5. Each bird's inside, edge and walking ticks add up to the full run.
+4. A bird walks only through empty cells, one cell in each tick, and keeps to the huddle's edge until it arrives.
+5. Each bird's inside, edge and walking ticks add up to the full run, and each tick is counted under what the bird did.
 6. The bird that's sent is the coldest free one, and its new place is warmer than the one it leaves.
-7. The picture shows what happened: its birds and its chart agree with the run.
+7. The picture, the summary and the table show what happened: they agree with the run.
 
 ## Other rules that a user would notice
 - Birds start warm, packed in a disk. They're numbered outward from the middle.
@@ -24,5 +24,5 @@
 - Heat loss is rounded to a microwatt, so places that mirror each other across the wind are equally warm.
 - Nothing forces fairness. In a wind that never changes, a bird can stay on a flank for the whole run, and the chart shows it.
 - The same input always gives the same output.
-- Tints use a fixed scale, from 40 W to 200 W. The last frame is held for four seconds.
+- Tints use a fixed scale, from orange at 40 W to blue at 200 W. The last frame is held for four seconds.
 - An output that would overwrite the named weather file, or the other output, is refused.

@@ -37,14 +37,21 @@ That's whole minutes, the degrees clockwise from north that the wind comes from,
 A tick is ten seconds, and a walking bird crosses one cell in each. Every standing bird shelters the cells behind it. A bird's heat loss grows with the cold, its open sides and the wind that reaches it, and how cold it feels follows that loss with a lag. When nobody is walking, the coldest free bird goes around the edge to the warmest place downwind. The model is an illustration, so don't quote its kilojoules as measurements.
 
 ## What's proved and what's tested
-Proved, for any number of birds and any weather, of every run that finishes:
+Proved, for any number of birds and any weather. A run never loops forever, but the proofs don't rule out a crash, such as running out of memory.
 - The number of birds never changes, and no two share a cell.
 - The standing birds are always connected, so a bird leaves only if the others remain so.
-- In a tick, only the walker moves, and only to an empty cell beside it.
-- Each bird's inside, edge and walking ticks add up to the full run. That a tick is counted under the right one of the three is only tested.
-- A bird's new place loses less heat, by the model's estimate as it sets off, than the place it leaves.
-- Given how cold each bird is, none that has found a better place is colder than the one that's chosen. That a bird finds its best place, and that the run passes in the right figures, are only tested.
+- In a tick, only the walker moves, and only to an empty cell that's beside it and on the edge of the standing birds.
+- A walker takes the next step of its route in every tick, whatever the weather does. So it arrives, unless the record ends first.
+- Each bird's inside, edge and walking ticks add up to the full run. A tick counts as walking just when the bird moved, and as inside just when it stood with standing birds on all six sides.
+- When nobody is walking, the coldest free bird sets off if its chill is over 80 W, and no other does. Of equally cold birds, it's the lowest number. This goes by the birds' own chills, each of which follows the heat loss in its bird's cell.
+- A bird only sets off in a wind, for a place that's downwind and warmer than the one it leaves. No place downwind that it could walk to and settle in is warmer still, and if it can leave and there's a warmer one, it counts as free.
+
+Where the proofs stop:
+- "Warmer" and "downwind" are by the model's estimates as the bird sets off. The estimates themselves are only tested.
+- A bird may only leave or settle where its neighbors form one unbroken arc. That this keeps the others connected is proved. That it holds back no bird on the edge that could safely leave, and closes off no hole, is only tested.
+- That a route is a shortest one, and that the nearest of equally warm places is taken, are only tested, against a plain search.
+- The proofs are about the run. Everything that's printed or drawn from it is only tested.
 
 Checked at run time: each bird's starting cell is empty and touches the birds placed before it.
 
-Only tested: reading the weather, the estimates of shelter and heat, the measures of evenness, that the huddle creeps downwind and has no holes, the table, and the picture. The tests play the SVG's birds and bars back, and compare them with the run at every tick.
+Also only tested: reading the weather and the options, that each spell's weather is used in its turn, the counts of walks and heat lost, the measures of evenness, that the huddle creeps downwind, which bird is followed, and that an output never replaces the weather or the other output. The tests compare each figure of the summary and the table with the run. They play the SVG back, and compare its birds, tints, trail, strip and bars with the run at every tick, and its lines of evenness and its map at every minute. They read the SVG's text, and don't use a browser.
