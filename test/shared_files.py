@@ -1,0 +1,59 @@
+#!/usr/bin/env python3
+"""Gives the built program, $PROGRAM, its three files in every way, whether or not they're the same.
+
+The weather is never changed. A run is refused just when two of the files are one, and otherwise
+both outputs are whole.
+"""
+import itertools
+import os
+import subprocess
+import tempfile
+from pathlib import Path
+
+WEATHER = b"minutes,wind_from,wind_speed,temperature\n5,270,12,-30\n"
+WEATHER_WAYS = ["{}", "link-{}", "- < {}", "/dev/stdin < {}"]
+PICTURE_WAYS = ["-o ./{}", "-o link-{}", ">> {}", "-o /dev/stdout >> {}"]
+TABLE_WAYS = ["--table {}", "--table link-{}"]
+
+
+def run(arguments, folder):
+    return subprocess.run(f'"$PROGRAM" -n 7 {arguments}', shell=True, cwd=folder, capture_output=True)
+
+
+def check(ways, names, outputs_exist):
+    arguments = " ".join(way.format(name) for way, name in zip(ways, names))
+    with tempfile.TemporaryDirectory(dir=".") as folder:
+        for name in "abc":
+            os.symlink(name, Path(folder, f"link-{name}"))
+            if outputs_exist:
+                Path(folder, name).touch()
+        Path(folder, "a").write_bytes(WEATHER)
+
+        exit_code = run(arguments, folder).returncode
+        if Path(folder, "a").read_bytes() != WEATHER:
+            return f"{arguments}: the weather was changed"
+        if exit_code != (0 if len(set(names)) == 3 else 2):
+            return f"{arguments}: it exited with {exit_code}"
+        if exit_code == 0 and [Path(folder, name).read_bytes() for name in names[1:]] != [picture, table]:
+            return f"{arguments}: an output is wrong"
+
+
+Path("weather").write_bytes(WEATHER)
+picture = run("weather --table table", ".").stdout
+table = Path("table").read_bytes()
+assert picture.startswith(b"<svg") and table.startswith(b"bird,")
+
+cases = itertools.product(
+    itertools.product(WEATHER_WAYS, PICTURE_WAYS, TABLE_WAYS),
+    itertools.product("a", "ab", "abc"),
+    [False, True],
+)
+problems = [problem for case in cases if (problem := check(*case))]
+assert not problems, "\n".join([f"{len(problems)} cases failed:", *problems])
+
+# Nothing is lost when a pipe or a device is shared, or when the picture isn't printed.
+assert run("- --table /dev/stdout < weather", ".").stdout == picture + table
+assert run("weather --table /dev/null > /dev/null", ".").returncode == 0
+assert run("weather -o saved > saved", ".").returncode == 0 and Path("saved").read_bytes() == picture
+assert run("weather -o saved --table /dev/stdout > ticks", ".").returncode == 0
+assert Path("ticks").read_bytes() == table
