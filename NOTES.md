@@ -25,4 +25,4 @@
 - Nothing forces fairness. In a wind that never changes, a bird can stay on a flank for the whole run, and the chart shows it.
 - The same input always gives the same output.
 - Tints use a fixed scale, from orange at 40 W to blue at 200 W. The last frame is held for four seconds.
-- An output that would overwrite the named weather file, or the other output, is refused.
+- An output that would overwrite the weather or the other output is refused, even if the shell redirected it. But `> FILE` empties that file before the program starts.

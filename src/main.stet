@@ -53,14 +53,25 @@ fn refuse_same_file(first: Path?, second: Path?, message: Str) {
   }
 }
 
+// Returns a standard stream's path if the shell has redirected it to or from a file. A terminal or
+// a pipe can be shared without losing anything.
+fn if_redirected(take stream: Path) -> Path? {
+  stat = io.stat(stream) catch e { fail Failure.bad_input("{e}") }
+  if stat?.kind == :file { stream } else { none }
+}
+
 fn execute(options: Options) {
   weather_path = options.weather.path()
   out_path = options.out?.path()
   table_path = options.table_file?.path()
   spells = read_weather(weather_path)
-  refuse_same_file(weather_path, out_path, "--out would overwrite the weather")
-  refuse_same_file(weather_path, table_path, "--table would overwrite the weather")
-  refuse_same_file(out_path, table_path, same_outputs)
+
+  weather_file = weather_path else if_redirected("/dev/stdin")
+  picture_file = out_path else if_redirected("/dev/stdout")
+  picture_name = if out_path is none { "standard output" } else { "--out" }
+  refuse_same_file(weather_file, picture_file, "{picture_name} would overwrite the weather")
+  refuse_same_file(weather_file, table_path, "--table would overwrite the weather")
+  refuse_same_file(picture_file, table_path, same_outputs)
 
   recorded = recording.record(options.birds, spells)
   followed = if options.follow is some(number) { number - 1 } else { recorded.first_to_walk() }
@@ -68,7 +79,7 @@ fn execute(options: Options) {
 
   if table_path is some(path) {
     // Two names for a new file can only be told to be the same once it exists.
-    refuse_same_file(out_path, path, same_outputs)
+    refuse_same_file(picture_file, path, same_outputs)
     write(path, report.csv_table(recorded.finished))
   }
 
