@@ -10,6 +10,11 @@ test "columns are found by name, whatever else a station exports" {
     == [Spell { minutes: 60, wind_from: 270.0, wind_speed: 12.0, temperature: -31.5 }]
 }
 
+test "a station may put a column with the same name after each reading" {
+  expect parse("minutes,wind_from,flag,wind_speed,flag,temperature,flag\n60,270,a,12,b,-31.5,c\n")
+    == [Spell { minutes: 60, wind_from: 270.0, wind_speed: 12.0, temperature: -31.5 }]
+}
+
 test "a bad cell is refused with its line and column" {
   (row, column) = each(
     ("0,270,12,-30", "minutes"),
