@@ -1,3 +1,5 @@
+import random
+
 const header = "minutes,wind_from,wind_speed,temperature\n"
 
 fn complaint(text: Str) -> Text {
@@ -13,6 +15,34 @@ test "columns are found by name, whatever else a station exports" {
 test "a station may put a column with the same name after each reading" {
   expect parse("minutes,wind_from,flag,wind_speed,flag,temperature,flag\n60,270,a,12,b,-31.5,c\n")
     == [Spell { minutes: 60, wind_from: 270.0, wind_speed: 12.0, temperature: -31.5 }]
+}
+
+test "no other columns change what's read, whatever their names, cells and order" (seed: u64) {
+  var rng = random.new(seed)
+  var columns: List<(Text, Text)> = [
+    ("minutes", "60"),
+    ("wind_from", "270"),
+    ("wind_speed", "12"),
+    ("temperature", "-31.5"),
+  ]
+  others = [
+    "", " ", "flag", " flag", "7", "Temperature", "wind_speed_max", "°C", "\"a,\"\"b\"\"\n\"",
+  ]
+  for _ in 0..rng.below(8) {
+    columns.push((others[rng.below(others.size)], others[rng.below(others.size)]))
+  }
+
+  rng.shuffle(edit columns)
+  names = columns.map(column => column.0).join(",")
+  cells = columns.map(column => column.1).join(",")
+  expect parse("{names}\n{cells}\n")
+    == [Spell { minutes: 60, wind_from: 270.0, wind_speed: 12.0, temperature: -31.5 }]
+}
+
+test "a column that's needed can't be given twice, since either could be the one that's meant" {
+  name = each("minutes", "wind_from", "wind_speed", "temperature")
+  start = each("", "\u{feff}", "\n")
+  expect complaint("{start}{name}{each("", " ")},{header}9,5,270,12,-30\n") != "accepted"
 }
 
 test "a bad cell is refused with its line and column" {
