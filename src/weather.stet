@@ -28,8 +28,29 @@ Problem is Shown {
   fn text(self) -> LogLine { @message }
 }
 
+pub data RepeatedColumn { name: Text }
+
+RepeatedColumn is Shown {
+  fn text(self) -> Text { "two columns are called {@name}" }
+}
+
+// Other columns may share a name, since they're ignored.
+fn refuse_repeated_columns(text: Str) {
+  var header = csv.reader(text, ',')
+  if not header.next() { return }
+  for name in csv.column_names<Spell>() {
+    if header.row.count(cell => cell.trim() == name) > 1 { fail RepeatedColumn { name } }
+  }
+}
+
 pub fn parse(text: Str) -> List<Spell> {
-  spells = csv.decode<Spell>(text, ',', csv.RecordOptions { trim_cells: true })
+  refuse_repeated_columns(text)
+  options = csv.Options {
+    header_rules: csv.HeaderRules { duplicate_names: :first },
+    max_row_bytes: text.size,
+  }
+
+  spells = csv.decode_with<Spell>(text, options, records: csv.RecordOptions { trim_cells: true })
   if spells.is_empty() { fail Problem.no_rows }
   if spells.sum(spell => i128(spell.minutes)) > Int.max_value() / ticks_per_minute {
     fail Problem.too_long

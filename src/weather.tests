@@ -42,7 +42,8 @@ test "no other columns change what's read, whatever their names, cells and order
 test "a column that's needed can't be given twice, since either could be the one that's meant" {
   name = each("minutes", "wind_from", "wind_speed", "temperature")
   start = each("", "\u{feff}", "\n")
-  expect complaint("{start}{name}{each("", " ")},{header}9,5,270,12,-30\n") != "accepted"
+  expect complaint("{start}{name}{each("", " ")},{header}9,5,270,12,-30\n")
+    == "two columns are called {name}"
 }
 
 test "a bad cell is refused with its line and column" {
