@@ -350,6 +350,12 @@ test "the snow and the report change when the weather does" {
   expect shown.size == 1 and before(shown[0], "</g>").contains(words)
 }
 
+test "a viewer that doesn't animate shows no snow if the run ends in a calm" {
+  calm = Spell { minutes: 1, wind_from: 0.0, wind_speed: 0.0, temperature: -30.0 }
+  picture = draw(recording.record(7, [veering[0], calm]), 0, 1.0)
+  expect before(after(picture, "id='snow'"), ">").contains(" stroke-opacity='0'")
+}
+
 test "the most extreme weather still draws with finite numbers" {
   spell = Spell {
     minutes: 2,
