@@ -356,6 +356,28 @@ test "a viewer that doesn't animate shows no snow if the run ends in a calm" {
   expect before(after(picture, "id='snow'"), ">").contains(" stroke-opacity='0'")
 }
 
+test "without animation, everything that's animated is as it is in the last frame" {
+  spells = [veering[0], Spell { ..veering[1], wind_speed: each(0.0, 3.0, 20.0) }]
+  picture = draw(recording.record(each(1, 7), spells), 0, 1.0)
+  var open_tags = List<Str>(), checked = 0
+  for piece in picture.split('<').list()[1..] {
+    tag = before(piece, ">")
+    if tag.starts_with("animate") {
+      last = attribute(tag, "values").cut_last(';').1 else panic("it has two values or more")
+      name = attribute(tag, "attributeName")
+      still = if name == "transform" { "{attribute(tag, "type")}({last})" } else { "{last}" }
+      expect open_tags[open_tags.size - 1].contains(" {name}='{still}'")
+      checked += 1
+    } else if tag.starts_with("/") {
+      _ = open_tags.pop()
+    } else if not tag.ends_with("/") and not tag.starts_with("!") {
+      open_tags.push(tag)
+    }
+  }
+
+  expect open_tags.is_empty() and checked == picture.count("attributeName=")
+}
+
 test "the most extreme weather still draws with finite numbers" {
   spell = Spell {
     minutes: 2,
