@@ -3,7 +3,7 @@ import random
 import ./hex { Point }
 import ./recording { Recording, coldest_shade }
 import ./scene
-import ./svg { Area, Key, Playback, label, number }
+import ./svg { Area, Key, Playback, final_value, label, number }
 import ./weather { Spell }
 
 table Compass | words: Str {
@@ -56,7 +56,8 @@ pub fn snow(spells: [Spell], playback: Playback, area: Area) -> Text {
   }
 
   """
-    <g clip-path='url(#window)'><g id='snow' class='snow' transform='translate({area.middle()})'>
+    <g clip-path='url(#window)'><g id='snow' class='snow' transform='translate({area.middle()})'
+      stroke-dashoffset='{final_value(offsets)}' stroke-opacity='{final_value(opacities)}'>
     {playback.animate("stroke-dashoffset", offsets, :smooth)}
     {playback.animate("stroke-opacity", opacities, :sudden)}
     {playback.transform("rotate", angles, :sudden, streaks)}</g></g>

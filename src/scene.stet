@@ -91,7 +91,8 @@ fn trail(cells: [Change<Cell>], playback: Playback) -> Text {
   length = F64(cells.size - 1) * cell_width
   left = step_keys(cells, step => number(length - F64(step) * cell_width))
   """
-    <polyline class='trail' points='{points}' stroke-dasharray='{number(length)} {number(length + cell_width)}'>
+    <polyline class='trail' points='{points}' stroke-dasharray='{number(length)} {number(length + cell_width)}'
+      stroke-dashoffset='{final_value(left)}'>
     {playback.animate("stroke-dashoffset", left, :smooth)}</polyline>
 
     """
