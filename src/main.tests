@@ -1,5 +1,5 @@
 // These tests run the real main on a simulated machine.
-import server/scenarios { CommandResult, read_file, run_command, write_file }
+import server/scenarios { CommandResult, main_host, read_file, run_command, write_file }
 import ./fairness
 import ./run
 
@@ -150,5 +150,13 @@ test "an output that can't be saved is reported" with scenarios {
   with_tool(() => {
     expect run_command("gale -n 7 --table missing/ticks").exit_code == 3
     expect run_command("gale -n 7 --out missing/picture").exit_code == 3
+  })
+}
+
+test "an output in a folder that can't be entered isn't blamed on the input" with scenarios {
+  with_tool(() => {
+    write_file("private/other", "")
+    main_host().edit_disk(disk => { disk.denied = ["private/out"] })
+    expect run_command("gale -n 7 {each("--out", "--table")} private/out").exit_code == 3
   })
 }
