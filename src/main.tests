@@ -160,3 +160,22 @@ test "an output in a folder that can't be entered isn't blamed on the input" wit
     expect run_command("gale -n 7 {each("--out", "--table")} private/out").exit_code == 3
   })
 }
+
+test "whichever call the disk fails, it exits with 3 or saves both outputs whole" with scenarios {
+  with_tool(() => {
+    record = "{header}2,0,16,-22\n"
+    picture = run_command("- -n 2 --table whole", input: record).stdout
+    write_file("picture", "old")
+    write_file("ticks", "old")
+
+    // The last of these is past the run's last call.
+    call = each(0..=60)
+    main_host().edit_disk(disk => { disk.failing_calls = [call] })
+    exit_code = run_command("- -n 2 -o picture --table ticks", input: record).exit_code
+    main_host().edit_disk(disk => { disk.failing_calls = [] })
+    if exit_code != 3 or call == 60 {
+      expect exit_code == 0
+      expect read_file("picture") == picture and read_file("ticks") == read_file("whole")
+    }
+  })
+}
