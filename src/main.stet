@@ -46,9 +46,10 @@ fn write(path: Path?, text: Str) {
   io.save_or_print(path, add => add(text)) catch e { fail Failure.write_failed("{e}") }
 }
 
+// The weather has been read by now, so a failed lookup only means that it isn't safe to write.
 fn refuse_same_file(first: Path?, second: Path?, message: Str) {
   if first is some(a) and second is some(b) {
-    is_same = io.is_same_file(a, b) catch e { fail Failure.bad_input("{e}") }
+    is_same = io.is_same_file(a, b) catch e { fail Failure.write_failed("{e}") }
     if is_same { fail Failure.bad_input(message) }
   }
 }
@@ -56,7 +57,7 @@ fn refuse_same_file(first: Path?, second: Path?, message: Str) {
 // Returns a standard stream's path if the shell has redirected it to or from a file. A terminal or
 // a pipe can be shared without losing anything.
 fn if_redirected(take stream: Path) -> Path? {
-  stat = io.stat(stream) catch e { fail Failure.bad_input("{e}") }
+  stat = io.stat(stream) catch e { fail Failure.write_failed("{e}") }
   if stat?.kind == :file { stream } else { none }
 }
 
