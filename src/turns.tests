@@ -81,6 +81,15 @@ fn expect_plain_choices(huddle: Huddle, air: Air) {
   }
 }
 
+fn after_walking(take huddle: Huddle) -> Huddle {
+  while huddle.walk is not none {
+    huddle.step()
+    huddle.settle()
+  }
+
+  huddle
+}
+
 test "every bird's choice matches a search of all the cells, as the wind veers" {
   count = each(1, 2, 3, 6, 12, 20)
   var rng = random.new(u64(count)), huddle = Huddle(count)
@@ -90,11 +99,32 @@ test "every bird's choice matches a search of all the cells, as the wind veers" 
 
     chills = List.filled_by(count, _ => rng.float() * 300.0)
     if next_walk(huddle, chills, air) is some(walk) { huddle.send(walk) }
-    while huddle.walk is not none {
-      huddle.step()
-      huddle.settle()
-    }
+    huddle = after_walking(huddle)
   }
+}
+
+// Birds that seek warmth keep the huddle round, so these walk to any place at all.
+test "in a ragged huddle, every bird that could safely leave can, and makes the best choice" {
+  var rng = random.new(each(1, 2, 3)), huddle = Huddle(19), in_notches = 0
+  for _ in 0..40 {
+    for bird, cell in huddle.cells {
+      others = huddle.cells.filter(other => other != cell)
+      neighbors = neighbor_count(others, cell)
+      expect huddle.can_leave(bird) == (neighbors < 6 and is_one_piece(others))
+      if neighbors == 5 { in_notches += 1 }
+    }
+
+    expect_plain_choices(huddle, wind(F64(rng.below(360)), 12.0))
+
+    walker = rng.below(19)
+    if not huddle.can_leave(walker) { continue }
+    rim = Rim(huddle.without(walker), huddle.cells[walker])
+    places = rim.places()
+    huddle.send(Walk { bird: walker, route: rim.route_to(places[rng.below(places.size)]) })
+    huddle = after_walking(huddle)
+  }
+
+  expect in_notches > 0
 }
 
 // In these runs, birds once walked to the mirror image of their own place, or of a nearer one.
