@@ -20,6 +20,24 @@ test "the comparison agrees with a run in which nobody did move" {
   expect (still[29] - of_heat_lost(run.simulate(19, spells, _ => {}))).abs() < 1e-9
 }
 
+test "the comparison agrees at every minute of a long record that's too mild to move in" {
+  spells = List.filled_by(50, at => Spell {
+    minutes: 1 + at % 3,
+    wind_from: F64(at * 7),
+    wind_speed: F64(at % 5),
+    temperature: F64(20 + at % 7),
+  })
+
+  still = if_nobody_moved(19, spells)
+  finished = run.simulate(19, spells, now => {
+    if now.ticks % 6 == 0 {
+      expect (still[now.ticks / 6 - 1] - of_heat_lost(now)).abs() < 1e-9
+    }
+  })
+
+  expect finished.birds.all(bird => bird.walks == 0)
+}
+
 test "taking turns shares the cold more evenly than standing still" {
   spells = [
     Spell { minutes: 480, wind_from: each(270.0, 10.0), wind_speed: 12.0, temperature: -30.0 },

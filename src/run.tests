@@ -109,3 +109,25 @@ test "a walker arrives, though the wind turns right around" {
   airs = walk.route[1..].map(_ => Air(steady(1, 90.0, 30.0, -40.0)[0]))
   expect airs.size > 1 and walker_arrives(state, walk, airs)
 }
+
+test "each tick has the weather of its own spell, however long the record is" {
+  spells = List.filled_by(each(1, 3, 50), at => Spell {
+    minutes: 1 + at % 3,
+    wind_from: F64(at * 7),
+    wind_speed: F64(at % 5 * 4),
+    temperature: F64(-10 - at),
+  })
+
+  airs = spells.flat_map(spell => List.filled(spell.minutes * 6, Air(spell)))
+  var earlier = Run(7).birds
+  finished = simulate(7, spells, now => {
+    for index, bird in now.birds {
+      watts = airs[now.ticks - 1].heat_loss(now.huddle.standing, now.huddle.cells[index])
+      expect (bird.heat_lost - earlier[index].heat_lost - watts / 100.0).abs() < 1e-9
+    }
+
+    earlier = now.birds
+  })
+
+  expect finished.ticks == airs.size
+}
