@@ -4,6 +4,8 @@
 - It doesn't say whether several birds may walk at once. Here one walks at a time, so "the others" means all of them. A big huddle therefore needs a long record before everyone has had a turn.
 - It doesn't say what makes a bird "free". Here a bird is free if it's on the edge, the others stay connected without it, and it can reach a warmer place downwind.
 - It gives no heat model. This one is an illustration with plausible shapes, and isn't fitted to measurements of real penguins.
+- Should the huddle always come out fair? Here nothing forces it. In eight hours of steady wind, a bird can be outside for the whole run, and in a wind of half a meter a second the turns can stop altogether. A rule such as giving up a place after a time would change that, but the birds would no longer just seek warmth.
+- It sets no limits on the input. Any wind or temperature that's possible as a number is believed, even a station's 999.9 for a missing reading. Any length is attempted, though a year for 37 birds makes a 320 MB picture. The alternative is to refuse what's implausible.
 
 ## Rules that must always hold
 1. The number of birds never changes.
@@ -22,7 +24,8 @@
 - No bird settles where it would close off a hole.
 - Of equally cold birds, the lowest number goes. Of equally warm places, the one that's fewest steps away is taken.
 - Heat loss is rounded to a microwatt, so places that mirror each other across the wind are equally warm.
-- Nothing forces fairness. In a wind that never changes, a bird can stay on a flank for the whole run, and the chart shows it.
+- The grid can pull the huddle to one side of the wind: by about 20 degrees for 60 birds, and 40 for three.
+- A column that's needed is refused if it's given twice.
 - The same input always gives the same output.
 - Tints use a fixed scale, from orange at 40 W to blue at 200 W. The last frame is held for four seconds.
 - An output that would overwrite the weather or the other output is refused, even if the shell redirected it. But `> FILE` empties that file before the program starts.

@@ -54,4 +54,4 @@ Where the proofs stop:
 
 Checked at run time: each bird's starting cell is empty and touches the birds placed before it.
 
-Also only tested: reading the weather and the options, that each spell's weather is used in its turn, the counts of walks and heat lost, the measures of evenness, that the huddle creeps downwind, which bird is followed, and that an output never replaces the weather or the other output. The tests compare each figure of the summary and the table with the run. They play the SVG back, and compare its birds, tints, trail, strip and bars with the run at every tick, and its lines of evenness and its map at every minute. They read the SVG's text, and don't use a browser.
+Also only tested: reading the weather and the options, that each spell's weather is used in its turn, the counts of walks and heat lost, the measures of evenness, that the huddle creeps downwind, which bird is followed, that an output never replaces the weather or the other output, and the exit codes. The tests compare each figure of the summary and the table with the run. They play the SVG back, and compare its birds, tints, trail, strip and bars with the run at every tick, and its lines of evenness and its map at every minute. They read the SVG's text, and don't use a browser.
