@@ -94,6 +94,39 @@ test "bad input is refused, and says why" with scenarios {
   })
 }
 
+const wind_range = "wind_speed: must be from 0 to 90 m/s"
+const temperature_range = "temperature: must be from -90 to 60 °C"
+
+test "a station's marker for a missing reading is refused" with scenarios {
+  (row, complaint) = each(
+    ("60,315,999.9,-33", wind_range),
+    ("60,315,99.9,-33", wind_range),
+    ("60,315,-99.9,-33", wind_range),
+    ("60,315,20,999.9", temperature_range),
+    ("60,315,20,99.9", temperature_range),
+    ("60,315,20,-99.9", temperature_range),
+  )
+  with_tool(() => {
+    expect run_command("- --birds 37", input: winter_night.replace("60,315,20,-33", row))
+      == refusal("in the weather, {complaint}, on line 5")
+  })
+}
+
+test "a reading may be at the end of its range, but not past it" with scenarios {
+  (last_allowed, past_it, complaint) = each(
+    ("90,-30", "90.1,-30", wind_range),
+    ("0,-30", "-0.1,-30", wind_range),
+    ("12,60", "12,60.1", temperature_range),
+    ("12,-90", "12,-90.1", temperature_range),
+  )
+  record = "{header}5,270,{last_allowed}\n"
+  with_tool(() => {
+    expect run_command("- --birds 7", input: record).exit_code == 0
+    expect run_command("- --birds 7", input: "{record}5,270,{past_it}\n")
+      == refusal("in the weather, {complaint}, on line 3")
+  })
+}
+
 test "an output never replaces the weather" with scenarios {
   with_tool(() => {
     expect run_command("gale -n 7 --table ./gale") == refusal("--table would overwrite the weather")
