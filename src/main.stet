@@ -62,6 +62,13 @@ fn if_redirected(take stream: Path) -> Path? {
 }
 
 fn execute(options: Options) {
+  // Only input within the limits is simulated. The numbers are the README's, to check the types.
+  claim before recording.record(_, record) {
+    every spell in record {
+      0.0 <= spell.wind_speed <= 90.0 and -90.0 <= spell.temperature <= 60.0
+    }
+  }
+
   weather_path = options.weather.path()
   out_path = options.out?.path()
   table_path = options.table_file?.path()
