@@ -5,7 +5,7 @@
 - It doesn't say what makes a bird "free". Here a bird is free if it's on the edge, the others stay connected without it, and it can reach a warmer place downwind.
 - It gives no heat model. This one is an illustration with plausible shapes, and isn't fitted to measurements of real penguins.
 - Should the huddle always come out fair? Here nothing forces it. In eight hours of steady wind, a bird can be outside for the whole run, and in a wind of half a meter a second the turns can stop altogether. A rule such as giving up a place after a time would change that, but the birds would no longer just seek warmth.
-- It sets no limits on the input. Any wind or temperature that's possible as a number is believed, even a station's 999.9 for a missing reading. Any length is attempted, though a year for 37 birds makes a 320 MB picture. The alternative is to refuse what's implausible.
+- It sets no limits on the input's size. Any length is attempted, though a year for 37 birds makes a 320 MB picture. The alternative is to refuse what's implausible.
 
 ## Rules that must always hold
 1. The number of birds never changes.
@@ -15,6 +15,7 @@
 5. Each bird's inside, edge and walking ticks add up to the full run, and each tick is counted under what the bird did.
 6. The bird that's sent is the coldest free one, and its new place is warmer than the one it leaves.
 7. The picture, the summary and the table show what happened: they agree with the run.
+8. Input beyond a limit in README.md is refused with exit 2, before anything is simulated. Nothing is printed on standard output, and no file is made or changed.
 
 ## Other rules that a user would notice
 - Birds start warm, packed in a disk. They're numbered outward from the middle.
@@ -25,6 +26,7 @@
 - Of equally cold birds, the lowest number goes. Of equally warm places, the one that's fewest steps away is taken.
 - Heat loss is rounded to a microwatt, so places that mirror each other across the wind are equally warm.
 - The grid can pull the huddle to one side of the wind: by about 20 degrees for 60 birds, and 40 for three.
+- A cell that can't be read as a number, such as `west` or `1e999`, is refused with its column and line, but not its range.
 - A column that's needed is refused if it's given twice.
 - The same input always gives the same output.
 - Tints use a fixed scale, from orange at 40 W to blue at 200 W. The last frame is held for four seconds.

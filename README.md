@@ -33,6 +33,17 @@ It's a CSV file, or `-` for standard input, with a row for each spell of weather
 
 That's whole minutes, the degrees clockwise from north that the wind comes from, meters a second, and °C.
 
+## Limits
+| | |
+|-|-|
+| `wind_from` | from 0 to 360 degrees |
+| `wind_speed` | from 0 to 90 m/s |
+| `temperature` | from -90 to 60 °C |
+
+Both ends are allowed. Anything beyond them is refused with exit 2 before the run starts, so nothing is printed on standard output, and no file is made or changed.
+
+That refuses the 999.9, 99.9 or -99.9 that a station writes for a missing wind speed or temperature. No reading is guessed, and no row is skipped. But a marker inside a column's range, such as a temperature of -9.9 or a `wind_from` of 99.9, can't be told from a reading, so it's believed.
+
 ## The model
 A tick is ten seconds, and a walking bird crosses one cell in each. Every standing bird shelters the cells behind it. A bird's heat loss grows with the cold, its open sides and the wind that reaches it, and how cold it feels follows that loss with a lag. When nobody is walking, the coldest free bird goes around the edge to the warmest place downwind. The model is an illustration, so don't quote its kilojoules as measurements.
 

@@ -33,12 +33,21 @@ test "from any direction, the lee is warmer than the windward side, and the midd
   }
 }
 
-test "more wind or more cold never saves heat" (wind_from: u8, speed: u8, degrees: i8, at: u8) {
+// These leave room for one more step within the limits.
+type BelowTopSpeed = Int where 0 <= it < 90
+type AboveColdest = Int where -90 < it <= 60
+
+test "more wind or more cold never saves heat" (
+  wind_from: u8,
+  speed: BelowTopSpeed,
+  degrees: AboveColdest,
+  at: u8,
+) {
   huddle = Huddle(30)
   cell = huddle.cells[at % 30]
   loss = air_of(wind_from, speed, degrees).heat_loss(huddle.standing, cell)
-  expect 0.0 <= loss <= air_of(wind_from, Int(speed) + 1, degrees).heat_loss(huddle.standing, cell)
-  expect loss <= air_of(wind_from, speed, Int(degrees) - 1).heat_loss(huddle.standing, cell)
+  expect 0.0 <= loss <= air_of(wind_from, speed + 1, degrees).heat_loss(huddle.standing, cell)
+  expect loss <= air_of(wind_from, speed, degrees - 1).heat_loss(huddle.standing, cell)
 }
 
 test "cells that are mirror images across the wind lose exactly the same heat" {

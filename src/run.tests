@@ -1,7 +1,9 @@
 import ./plain_grid { are_adjacent, has_holes, is_one_piece, neighbor_count }
 
 type Few = Int where 1 <= it <= 24
-data Gust { minutes: Few, wind_from: u16, wind_speed: u8, temperature: i8 }
+type WholeSpeed = Int where 0 <= it <= 90
+type WholeCelsius = Int where -90 <= it <= 60
+data Gust { minutes: Few, wind_from: u16, wind_speed: WholeSpeed, temperature: WholeCelsius }
 
 fn steady(minutes: Int, wind_from: F64, wind_speed: F64, temperature: F64) -> List<Spell> {
   [Spell { minutes, wind_from, wind_speed, temperature }]

@@ -7,8 +7,10 @@ pub const ticks_per_minute = 6
 
 pub type Minutes = Int where it >= 1, "must be at least 1"
 pub type Bearing = F64 where 0.0 <= it <= 360.0, "must be from 0 to 360 degrees"
-pub type Speed = F64 where 0.0 <= it <= F64.max_value(), "must be 0 or more"
-pub type Celsius = F64 where -273.15 <= it <= F64.max_value(), "must be -273.15 or more"
+
+// These leave out 999.9, 99.9 and -99.9, which stations write where they have no reading.
+pub type Speed = F64 where 0.0 <= it <= 90.0, "must be from 0 to 90 m/s"
+pub type Celsius = F64 where -90.0 <= it <= 60.0, "must be from -90 to 60 °C"
 
 pub data Spell {
   minutes: Minutes,
