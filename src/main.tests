@@ -127,6 +127,24 @@ test "a reading may be at the end of its range, but not past it" with scenarios 
   })
 }
 
+const too_long = "in the weather, the minutes add up to more than 44,640, which is 31 days"
+
+test "a record of over 31 days is refused" with scenarios {
+  with_tool(() => {
+    expect run_command("- --birds 1", input: "{header}44000,270,8,-24\n641,300,12,-30\n")
+      == refusal(too_long)
+    expect run_command("- --birds 37", input: "{header}999999,270,8,-24\n") == refusal(too_long)
+  })
+}
+
+test "more than 10,000 birds are refused, and the help says so" with scenarios {
+  with_tool(() => {
+    expect run_command("- --birds {each(10_001, 100_000)}", input: "{header}1,270,8,-24\n")
+      == refusal("--birds must be from 1 to 10,000 (see --help)")
+    expect run_command("--help").stdout.contains("10,000")
+  })
+}
+
 test "an output never replaces the weather" with scenarios {
   with_tool(() => {
     expect run_command("gale -n 7 --table ./gale") == refusal("--table would overwrite the weather")
