@@ -63,8 +63,8 @@ fn if_redirected(take stream: Path) -> Path? {
 
 fn execute(options: Options) {
   // Only input within the limits is simulated. The numbers are the README's, to check the types.
-  claim before recording.record(_, record) {
-    every spell in record {
+  claim before recording.record(count, record) {
+    1 <= count <= 10_000 and record.sum(spell => spell.minutes) <= 44_640 and every spell in record {
       0.0 <= spell.wind_speed <= 90.0 and -90.0 <= spell.temperature <= 60.0
     }
   }

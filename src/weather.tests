@@ -69,6 +69,21 @@ test "a record has some weather, and a length that can be counted" {
   expect parse(header + "1000000000000000000,0,0,0\n".repeat(10)) fails Problem.too_long
 }
 
+test "a record is refused just when it's over 31 days, however its minutes are divided" (
+  rows: List<u16>,
+) {
+  // The last row brings the total to the limit or just past it, if there's room, or else is huge.
+  minutes = rows.map(row => Int(row) + 1)
+  room = 44_640 - minutes.sum()
+  last = each(max(room, 1), max(room + 1, 1), Int.max_value())
+  text = header + (minutes + [last]).map(length => "{length},270,8,-24\n").join("")
+  if last <= room {
+    expect parse(text).map(spell => spell.minutes) == minutes + [last]
+  } else {
+    expect complaint(text).contains("44,640")
+  }
+}
+
 test "a north wind blows down the picture, and a west wind to the right" {
   (wind_from, x, y) = each((0.0, 0.0, 1.0), (90.0, -1.0, 0.0), (270.0, 1.0, 0.0), (360.0, 0.0, 1.0))
   spell = Spell { minutes: 1, wind_from, wind_speed: 5.0, temperature: 0.0 }

@@ -1,0 +1,37 @@
+#!/usr/bin/env python3
+"""Gives the built program, $PROGRAM, input that's beyond each limit.
+
+It exits with 2 and says why, prints nothing on standard output, and makes or changes no file. The
+rest of the input is as large as it may be, so a run that had begun would be out of time.
+"""
+import itertools
+import os
+import subprocess
+from pathlib import Path
+
+HEADER = "minutes,wind_from,wind_speed,temperature\n"
+LARGEST_INT = 2**63 - 1
+CASES = [
+    (10_000, "44639,270,8,-24\n1,270,90.1,-24\n", "wind_speed: must be from 0 to 90 m/s, on line 3"),
+    (10_000, "44639,270,8,-24\n1,270,8,-90.1\n", "temperature: must be from -90 to 60 °C, on line 3"),
+    (10_000, "44640,270,8,-24\n1,270,8,-24\n", "44,640"),
+    (10_000, "1,270,8,-24\n" * 44_641, "44,640"),
+    (10_000, f"{LARGEST_INT},270,8,-24\n" * 2 + "3,270,8,-24\n", "44,640"),
+    (10_000, f"{LARGEST_INT + 1},270,8,-24\n", "minutes"),
+    *[(birds, "44640,270,8,-24\n", "--birds") for birds in [-1, 0, 10_001, LARGEST_INT, 10**30]],
+]
+OUTPUTS = [[], ["--out", "new", "--table", "old"], ["--out", "old", "--table", "new"]]
+
+
+def files():
+    return {path: path.read_bytes() for path in Path().iterdir()}
+
+
+Path("old").write_text("from an earlier run")
+for (birds, rows, complaint), outputs in itertools.product(CASES, OUTPUTS):
+    Path("weather").write_text(HEADER + rows)
+    before = files()
+    command = [os.environ["PROGRAM"], "weather", "--birds", str(birds), *outputs]
+    result = subprocess.run(command, capture_output=True, encoding="utf-8", timeout=20)
+    assert result.returncode == 2 and complaint in result.stderr and result.stdout == "", result
+    assert files() == before, result
