@@ -5,7 +5,6 @@
 - It doesn't say what makes a bird "free". Here a bird is free if it's on the edge, the others stay connected without it, and it can reach a warmer place downwind.
 - It gives no heat model. This one is an illustration with plausible shapes, and isn't fitted to measurements of real penguins.
 - Should the huddle always come out fair? Here nothing forces it. In eight hours of steady wind, a bird can be outside for the whole run, and in a wind of half a meter a second the turns can stop altogether. A rule such as giving up a place after a time would change that, but the birds would no longer just seek warmth.
-- It sets no limits on the input's size. Any length is attempted, though a year for 37 birds makes a 320 MB picture. The alternative is to refuse what's implausible.
 
 ## Rules that must always hold
 1. The number of birds never changes.
@@ -26,7 +25,7 @@
 - Of equally cold birds, the lowest number goes. Of equally warm places, the one that's fewest steps away is taken.
 - Heat loss is rounded to a microwatt, so places that mirror each other across the wind are equally warm.
 - The grid can pull the huddle to one side of the wind: by about 20 degrees for 60 birds, and 40 for three.
-- A cell that can't be read as a number, such as `west` or `1e999`, is refused with its column and line, but not its range.
+- A cell that can't be read as a number, such as `west` or `1e999`, is refused with its column and line, but not its range. So are `minutes` of 2^63 or more.
 - A column that's needed is refused if it's given twice.
 - The same input always gives the same output.
 - Tints use a fixed scale, from orange at 40 W to blue at 200 W. The last frame is held for four seconds.

@@ -16,7 +16,7 @@ Evenness is one minus the Gini coefficient, so 100% means equal shares. Time out
 
 | Option | |
 |-|-|
-| `-n`, `--birds N` | How many birds there are. For an eight-hour record, 20 to 60 show the turns best. |
+| `-n`, `--birds N` | How many birds there are, from 1 to 10,000. For an eight-hour record, 20 to 60 show the turns best. |
 | `-o`, `--out FILE` | Where to save the SVG. Without it, the SVG is printed. |
 | `--table FILE` | Saves each bird's inside, edge and walking ticks, walks and heat lost, as CSV. |
 | `--follow BIRD` | The bird to follow, from 1 to N. By default it's the first one that walks. |
@@ -36,6 +36,8 @@ That's whole minutes, the degrees clockwise from north that the wind comes from,
 ## Limits
 | | |
 |-|-|
+| `--birds` | from 1 to 10,000 |
+| `minutes` | at least 1 in each row, and at most 44,640 in all, which is 31 days |
 | `wind_from` | from 0 to 360 degrees |
 | `wind_speed` | from 0 to 90 m/s |
 | `temperature` | from -90 to 60 °C |

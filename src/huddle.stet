@@ -3,8 +3,7 @@ import ./cluster { Cluster }
 import ./hex { Cell, Point, touches }
 import ./rim { is_on_rim, is_route }
 
-// A billion birds would take terabytes of memory, so no run that could finish is refused.
-pub type BirdCount = Int where 1 <= it <= 1_000_000_000
+pub type BirdCount = Int where 1 <= it <= 10_000, "must be from 1 to 10,000"
 
 pub type Role = inside | edge | walking
 

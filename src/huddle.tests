@@ -6,7 +6,7 @@ test "a new huddle is one solid piece, of any size" {
     expect is_one_piece(huddle.cells) and not has_holes(huddle.cells)
   }
 
-  expect Huddle(20_000).standing.cells.size == 20_000
+  expect Huddle(10_000).standing.cells.size == 10_000
 }
 
 test "of seven birds, one is inside and can't leave" {

@@ -13,7 +13,7 @@ import ./weather { Spell }
 // Animates a huddle of penguins taking turns, and measures how evenly they share the cold.
 data Options {
   weather: cli.FileOrDash,  // CSV with the columns minutes, wind_from, wind_speed and temperature
-  birds: BirdCount,  // how many birds there are
+  birds: BirdCount,  // how many birds there are, from 1 to 10,000
   out: cli.File?,  // save the SVG here, instead of printing it
   table_file: cli.File?,  // save each bird's ticks and heat loss as CSV
   follow: Int?,  // the bird to follow, from 1 to N, if not the first one that walks
@@ -37,6 +37,8 @@ type Failure = bad_input(Text) | write_failed(Text)
 const same_outputs = "--table would overwrite the picture"
 
 fn read_weather(path: Path?) -> List<Spell> {
+  claim if succeeds { result.sum(spell => spell.minutes) <= 44_640 }
+
   bytes = io.reader_or_stdin(path).read_all() catch e { fail Failure.bad_input("{e}") }
   text = bytes.utf8() else fail Failure.bad_input("the weather isn't UTF-8 text")
   weather.parse(text) catch e { fail Failure.bad_input("in the weather, {e}") }
@@ -64,9 +66,11 @@ fn if_redirected(take stream: Path) -> Path? {
 fn execute(options: Options) {
   // Only input within the limits is simulated. The numbers are the README's, to check the types.
   claim before recording.record(count, record) {
-    1 <= count <= 10_000 and record.sum(spell => spell.minutes) <= 44_640 and every spell in record {
-      0.0 <= spell.wind_speed <= 90.0 and -90.0 <= spell.temperature <= 60.0
-    }
+    1 <= count <= 10_000
+      and record.sum(spell => spell.minutes) <= 44_640
+      and every spell in record {
+        0.0 <= spell.wind_speed <= 90.0 and -90.0 <= spell.temperature <= 60.0
+      }
   }
 
   weather_path = options.weather.path()

@@ -137,10 +137,25 @@ test "a record of over 31 days is refused" with scenarios {
   })
 }
 
+test "a record of just 31 days is run" with scenarios {
+  with_tool(() => {
+    result =
+      run_command("- --birds 1 -o picture", input: "{header}44000,270,8,-24\n640,300,12,-30\n")
+    expect result.exit_code == 0 and result.stderr.starts_with("1 bird, 267,840 ticks")
+  })
+}
+
+test "just 10,000 birds are run, in weather at the ends of its ranges" with scenarios {
+  with_tool(() => {
+    result = run_command("- --birds 10000 -o picture", input: "{header}1,270,90,-90\n1,0,0,60\n")
+    expect result.exit_code == 0 and result.stderr.starts_with("10,000 birds, 12 ticks")
+  })
+}
+
 test "more than 10,000 birds are refused, and the help says so" with scenarios {
   with_tool(() => {
     expect run_command("- --birds {each(10_001, 100_000)}", input: "{header}1,270,8,-24\n")
-      == refusal("--birds must be from 1 to 10,000 (see --help)")
+      == refusal("--birds: must be from 1 to 10,000 (see --help)")
     expect run_command("--help").stdout.contains("10,000")
   })
 }

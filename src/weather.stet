@@ -5,6 +5,8 @@ import ./hex { Point }
 // A tick is ten seconds, which is how long a walking bird takes to cross one cell.
 pub const ticks_per_minute = 6
 
+const longest_record_minutes = 31 * 24 * 60
+
 pub type Minutes = Int where it >= 1, "must be at least 1"
 pub type Bearing = F64 where 0.0 <= it <= 360.0, "must be from 0 to 360 degrees"
 
@@ -23,7 +25,7 @@ Spell is csv.Csv
 
 pub table Problem | message: LogLine {
   no_rows         | "there are no rows of weather"
-  too_long        | "the minutes add up to more than can be counted"
+  too_long        | "the minutes add up to more than 44,640, which is 31 days"
 }
 
 Problem is Shown {
@@ -46,6 +48,8 @@ fn refuse_repeated_columns(text: Str) {
 }
 
 pub fn parse(text: Str) -> List<Spell> {
+  claim if succeeds { result.sum(spell => spell.minutes) <= 44_640 }
+
   refuse_repeated_columns(text)
   options = csv.Options {
     header_rules: csv.HeaderRules { duplicate_names: :first },
@@ -54,9 +58,7 @@ pub fn parse(text: Str) -> List<Spell> {
 
   spells = csv.decode_with<Spell>(text, options, records: csv.RecordOptions { trim_cells: true })
   if spells.is_empty() { fail Problem.no_rows }
-  if spells.sum(spell => i128(spell.minutes)) > Int.max_value() / ticks_per_minute {
-    fail Problem.too_long
-  }
+  if spells.sum(spell => i128(spell.minutes)) > longest_record_minutes { fail Problem.too_long }
 
   spells
 }

@@ -63,7 +63,7 @@ test "a bad cell is refused with its line and column" {
   expect message.contains("line 3") and message.contains(column)
 }
 
-test "a record has some weather, and a length that can be counted" {
+test "a record has some weather, and its minutes can't overflow" {
   expect parse("") fails csv.RecordError { line: 1, .. }
   expect parse(header) fails Problem.no_rows
   expect parse(header + "1000000000000000000,0,0,0\n".repeat(10)) fails Problem.too_long
