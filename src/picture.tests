@@ -202,6 +202,43 @@ test "no bird ever leaves the view" {
   })
 }
 
+fn panels(picture: Str) -> List<Area> {
+  picture.split_text("class='panel'").list()[1..].map(panel => rect(panel))
+}
+
+// How the scene is put on the page.
+data View { middle: Point, pixels_per_cell: F64, shift: Animation }
+
+fn view_of(picture: Str) -> View {
+  placing = after(picture, "id='view'")
+  middle = numbers(before(after(placing, "translate("), ")"))
+  View {
+    middle: Point { x: middle[0], y: middle[1] },
+    pixels_per_cell: 100.0 * float(before(after(placing, "scale("), ")")),
+    shift: first_animation(placing, "transform"),
+  }
+}
+
+// Where on the page something that moves in the scene is.
+fn View.locate(self, place: Animation, tick: Int) -> Point {
+  (point, shift) = (place.point_at(tick), @shift.point_at(tick))
+  Point {
+    x: @middle.x + (point.x + shift.x) * @pixels_per_cell,
+    y: @middle.y + (point.y + shift.y) * @pixels_per_cell,
+  }
+}
+
+const winter_night: Str = embed "../weather/winter-night.csv"
+
+test "the ringed bird of 1,000 doesn't go behind a panel early in the sample night" {
+  recorded = recording.record(1000, [Spell { ..weather.parse(winter_night)[0], minutes: 10 }])
+  picture = draw(recorded, recorded.first_to_walk(), 1.0)
+  bird = view_of(picture).locate(animation(picture, "followed", "transform"), each(39, 40))
+  for panel in panels(picture) {
+    expect not (panel.x < bird.x < panel.right() and panel.y < bird.y < panel.bottom())
+  }
+}
+
 test "at every tick, each bar is as long as its bird's time on the edge and outside" {
   picture = draw(recording.record(19, veering), 0, 1.0)
   edge = List.filled_by(19, bird => animation(picture, "edge-{bird + 1}", "width"))
