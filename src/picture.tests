@@ -188,20 +188,6 @@ test "at every tick, the strip has the key's color for what the followed bird is
   })
 }
 
-test "no bird ever leaves the view" {
-  count = each(2, 3, 19, 60)
-  picture = draw(recording.record(count, veering), 0, 1.0)
-  view = animation(picture, "view", "transform")
-  pixels_per_cell = 100.0 * float(after(after(picture, "id='view'"), "scale(").cut(')').0)
-  _ = run.simulate(count, veering, now => {
-    for cell in now.huddle.cells {
-      shift = view.point_at(now.ticks)
-      expect ((cell.center().x + shift.x).abs() + 0.5) * pixels_per_cell < scene_area.width / 2.0
-      expect ((cell.center().y + shift.y).abs() + 0.5) * pixels_per_cell < scene_area.height / 2.0
-    }
-  })
-}
-
 fn panels(picture: Str) -> List<Area> {
   picture.split_text("class='panel'").list()[1..].map(panel => rect(panel))
 }
@@ -226,6 +212,74 @@ fn View.locate(self, place: Animation, tick: Int) -> Point {
     x: @middle.x + (point.x + shift.x) * @pixels_per_cell,
     y: @middle.y + (point.y + shift.y) * @pixels_per_cell,
   }
+}
+
+fn are_apart(a: Area, b: Area) -> Bool {
+  a.right() <= b.x or b.right() <= a.x or a.bottom() <= b.y or b.bottom() <= a.y
+}
+
+// Whether a box is all inside a window whose corners are rounded.
+fn is_within(box: Area, window: Area, radius: F64) -> Bool {
+  Point {
+    x: max(max(window.x - box.x, box.right() - window.right()) + radius, 0.0),
+    y: max(max(window.y - box.y, box.bottom() - window.bottom()) + radius, 0.0),
+  }.length() <= radius
+}
+
+// Boxes around a bird's tile, and around the ring with a number of five digits, in cells.
+const bird_box = Area { x: -0.5, y: -0.55, width: 1.0, height: 1.1 }
+const marker_box = Area { x: -0.64, y: -0.95, width: 1.28, height: 1.56 }
+
+// Everything moves in straight lines between ticks, so this covers the frames between them too.
+fn expect_all_in_view(count: Int, spells: [Spell]) {
+  recorded = recording.record(count, spells)
+  picture = draw(recorded, recorded.first_to_walk(), 1.0)
+  clip = after(picture, "id='window'")
+  (window, radius) = (rect(clip), float(attribute(clip, "rx")))
+  covers = panels(picture)
+  expect covers.size == 3
+
+  view = view_of(picture)
+  marker_size = float(before(after(after(picture, "id='followed'"), "scale("), ")"))
+  var shapes = picture.split_text("id='bird-").list()[1..].map(bird => {
+    (first_animation(bird, "transform"), bird_box, view.pixels_per_cell)
+  })
+
+  expect shapes.size == count
+  shapes.push(
+    (animation(picture, "followed", "transform"), marker_box, view.pixels_per_cell * marker_size)
+  )
+  for (place, box, pixels) in shapes {
+    for tick in 0..=recorded.finished.ticks {
+      middle = view.locate(place, tick)
+      drawn = Area {
+        x: middle.x + box.x * pixels,
+        y: middle.y + box.y * pixels,
+        width: box.width * pixels,
+        height: box.height * pixels,
+      }
+
+      expect is_within(drawn, window, radius) and covers.all(panel => are_apart(drawn, panel))
+    }
+  }
+}
+
+test "no bird ever leaves the view, or goes behind a panel, and nor does the ring" {
+  expect_all_in_view(each(1, 2, 3, 19, 60, 400), veering)
+}
+
+type Flock = Int where 1 <= it <= 150
+data Gust { minutes: u8, wind_from: u16, wind_speed: u8 }
+
+test "every bird is in view, however the wind turns" (count: Flock, gusts: [Gust; 3]) {
+  spells = gusts.map(gust => Spell {
+    minutes: 2 + Int(gust.minutes % 10),
+    wind_from: F64(gust.wind_from % 361),
+    wind_speed: F64(gust.wind_speed % 91),
+    temperature: -40.0,
+  })
+
+  expect_all_in_view(count, spells)
 }
 
 const winter_night: Str = embed "../weather/winter-night.csv"

@@ -1,0 +1,75 @@
+#!/usr/bin/env python3
+"""Plays back what the built program, $PROGRAM, draws of the whole sample night.
+
+At every tick, a box around all the birds is inside the scene and clear of the panels. Birds are also
+at least four fifths as wide as they were when the panels lay over the scene.
+"""
+import bisect
+import os
+import re
+import subprocess
+import xml.etree.ElementTree as xml
+from pathlib import Path
+
+NIGHT = Path(__file__).resolve().parent.parent / "weather" / "winter-night.csv"
+TICKS = 2880
+
+# For each number of birds, the width that one had on a page of 1,200 by 720.
+FORMER_WIDTHS = {1: 62.8, 19: 57.23, 37: 48.16, 60: 44.12, 200: 24.65, 1000: 14.18, 10_000: 4.99}
+
+
+def numbers(text):
+    return [float(number) for number in re.findall(r"-?[\d.]+", text)]
+
+
+def sides(rect):
+    x, y, width, height = (float(rect.get(name)) for name in ["x", "y", "width", "height"])
+    return x, y, x + width, y + height
+
+
+def track(group):
+    """Returns a function from a tick to the place of what's in the group."""
+    animation = group[0][0]
+    seconds = numbers(animation.get("dur"))[0]
+    ticks = [round(time * seconds) for time in numbers(animation.get("keyTimes"))]
+    places = [complex(*numbers(value)) for value in animation.get("values").split(";")]
+
+    def place(tick):
+        at = bisect.bisect(ticks, tick) - 1
+        return places[at] + (places[at + 1] - places[at]) * (tick - ticks[at]) / (ticks[at + 1] - ticks[at])
+
+    return place, len(set(places)) > 1
+
+
+def check(birds, former_width):
+    command = [os.environ["PROGRAM"], NIGHT, "--birds", str(birds), "--speed", "1"]
+    picture = xml.fromstring(subprocess.run(command, capture_output=True, check=True).stdout)
+    elements = {element.get("id"): element for element in picture.iter()}
+    x, y, scale = numbers(elements["view"].get("transform"))
+    assert picture.get("viewBox") == "0 0 1200 720" and 100 * scale >= 0.8 * former_width, birds
+
+    panels = [sides(element) for element in picture.iter() if element.get("class") == "panel"]
+    assert len(panels) == 3
+
+    # The margin keeps birds out of the rounded corners.
+    window = elements["window"][0]
+    left, top, right, bottom = sides(window)
+    margin = 0.3 * float(window.get("rx"))
+
+    shift, _ = track(elements["view"])
+    tracks = [track(elements[f"bird-{bird + 1}"]) for bird in range(birds)]
+    walkers = [place for place, moves in tracks if moves]
+    others = [place(0) for place, moves in tracks if not moves]
+    for tick in range(TICKS + 1):
+        places = others + [place(tick) for place in walkers]
+        origin = complex(x, y) + shift(tick) * scale
+        xs, ys = [place.real for place in places], [place.imag for place in places]
+        west, east = origin.real + (min(xs) - 50) * scale, origin.real + (max(xs) + 50) * scale
+        north, south = origin.imag + (min(ys) - 55) * scale, origin.imag + (max(ys) + 55) * scale
+        assert min(west - left, north - top, right - east, bottom - south) >= margin, (birds, tick)
+        for panel in panels:
+            assert east <= panel[0] or south <= panel[1] or panel[2] <= west or panel[3] <= north, (birds, tick)
+
+
+for birds, former_width in FORMER_WIDTHS.items():
+    check(birds, former_width)
