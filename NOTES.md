@@ -15,6 +15,7 @@
 6. The bird that's sent is the coldest free one, and its new place is warmer than the one it leaves.
 7. The picture, the summary and the table show what happened: they agree with the run.
 8. Input beyond a limit in README.md is refused with exit 2, before anything is simulated. Nothing is printed on standard output, and no file is made or changed.
+9. Every bird is in view for the whole run. No panel hides one, and the scene's border cuts none off. Only the trail may be cut off, and not the ring or its number.
 
 ## Other rules that a user would notice
 - Birds start warm, packed in a disk. They're numbered outward from the middle.
@@ -28,5 +29,6 @@
 - A cell that can't be read as a number, such as `west` or `1e999`, is refused with its column and line, but not its range. So are `minutes` of 2^63 or more.
 - A column that's needed is refused if it's given twice.
 - The same input always gives the same output.
+- The scene keeps one scale for the whole run, which fits the huddle at its widest. On the sample night, birds are at least four fifths of the widths that test/in_view.py lists.
 - Tints use a fixed scale, from orange at 40 W to blue at 200 W. The last frame is held for four seconds.
 - An output that would overwrite the weather or the other output is refused, even if the shell redirected it. But `> FILE` empties that file before the program starts.

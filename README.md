@@ -5,7 +5,7 @@ Animates a penguin huddle creeping downwind as its coldest members walk around t
     stet build
     tmp/main weather/winter-night.csv --birds 37 --out huddle.svg --table ticks.csv
 
-Open huddle.svg in a browser. It plays in a loop, with no script. The birds are tinted by warmth, and one is ringed and leaves a trail, beside a chart of everyone's time outside. A viewer that doesn't animate shows the end of the run. A summary goes to standard error:
+Open huddle.svg in a browser. It plays in a loop, with no script. The birds are tinted by warmth, and one is ringed and leaves a trail, beside a chart of everyone's time outside. Every bird is in view for the whole run, with the weather, a map and the key beside the scene. A viewer that doesn't animate shows the end of the run. A summary goes to standard error:
 
     37 birds, 2,880 ticks, 314 walks
     Time outside: from 41% to 91% of the run

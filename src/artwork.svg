@@ -13,7 +13,7 @@
   .rule { fill: none; stroke: #d5dee8 }
   .turns { fill: none; stroke: #e8691f; stroke-width: 2.5; stroke-linejoin: round }
   .still { fill: none; stroke: #7a8a9e; stroke-width: 2; stroke-dasharray: 5 4 }
-  .panel { fill: #fff; fill-opacity: .85 }
+  .panel { fill: #e6edf4 }
   .snow { fill: none; stroke: #fff; stroke-width: 2; stroke-linecap: round }
   .way { fill: none; stroke: #7a8a9e; stroke-width: 1.5; stroke-linejoin: round }
 </style>

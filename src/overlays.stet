@@ -1,4 +1,5 @@
-// What's drawn over the scene: blowing snow, the weather, a map of the huddle's way, and the key.
+// The snow that blows over the scene, and the panels beside it: the weather, a map of the huddle's
+// way, and the key.
 import random
 import ./hex { Point }
 import ./recording { Recording, coldest_shade }
@@ -67,20 +68,27 @@ pub fn snow(spells: [Spell], playback: Playback, area: Area) -> Text {
 
 pub fn weather_report(spells: [Spell], playback: Playback, area: Area) -> Text {
   readings = spell_by_spell(spells, playback, spell => {
-    place = "translate({number(area.x + 26.0)} {number(area.y + area.height / 2.0)})"
+    x = area.across(0.5)
+    (speed, direction) = wind_words(spell)
+    place = "translate({number(x)} {number(area.y + 62.0)})"
     arrow = "<use href='#arrow' transform='{place} rotate({number(spell.wind_from)})'/>"
-    label(area.x + 52.0, area.y + 22.0, "heading", "{number(spell.temperature)} &#176;C")
-      + label(area.x + 52.0, area.y + 40.0, "note", wind_words(spell))
-      + (if spell.is_calm() { "" } else { arrow })
+    label(x, area.y + 28.0, "heading middle", "{number(spell.temperature)} &#176;C")
+      + label(x, area.y + 104.0, "note middle", speed)
+      + (if spell.is_calm() {
+        ""
+      } else {
+        label(x, area.y + 120.0, "small middle", direction) + arrow
+      })
   })
 
   panel(area) + readings
 }
 
-fn wind_words(spell: Spell) -> Text {
-  if spell.is_calm() { return "no wind" }
+// Returns the speed and the direction, which each have a line.
+fn wind_words(spell: Spell) -> (Text, Text) {
+  if spell.is_calm() { return ("no wind", "") }
   point = (spell.wind_from / 45.0).round().to_int() else panic("a bearing is from 0 to 360")
-  "{number(spell.wind_speed)} m/s from the {Compass.all[point % 8].words}"
+  ("{number(spell.wind_speed)} m/s", "from the {Compass.all[point % 8].words}")
 }
 
 // The way that the huddle's center takes in the whole run, with a dot for where it is now.
@@ -111,22 +119,16 @@ pub fn route_map(recorded: Recording, playback: Playback, area: Area) -> Text {
 
 pub fn warmth_key(area: Area) -> Text {
   var key = panel(area)
-  baseline = area.y + area.height / 2.0 + 4.0
-  width = (area.width - 92.0) / F64(coldest_shade + 1)
+  strip = Area { x: area.x + 12.0, y: area.y + 12.0, width: area.width - 24.0, height: 12.0 }
+  width = strip.width / F64(coldest_shade + 1)
   for shade in 0..=coldest_shade {
-    swatch = Area {
-      x: area.x + 50.0 + F64(shade) * width,
-      y: baseline - 10.0,
-      width: width + 0.5,
-      height: 12.0,
-    }
-
+    swatch = Area { ..strip, x: strip.x + F64(shade) * width, width: width + 0.5 }
     key.add("<rect {swatch.attributes()} fill='{scene.tint(shade)}'/>")
   }
 
   key
-    + label(area.x + 44.0, baseline, "small end", "warm")
-    + label(area.right() - 36.0, baseline, "small", "cold")
+    + label(strip.x, strip.bottom() + 16.0, "small", "warm")
+    + label(strip.right(), strip.bottom() + 16.0, "small end", "cold")
 }
 
 fn panel(area: Area) -> Text { "<rect class='panel' {area.attributes()} rx='8'/>" }

@@ -6,9 +6,9 @@ const area = Area { x: 0.0, y: 0.0, width: 200.0, height: 100.0 }
 const ten_minutes = Playback { ticks: 60, speed: 10.0 }
 
 test "the wind is named for the nearest point of the compass" {
-  expect wind_words(wind(each(0.0, 22.0, 350.0, 360.0), 7.5)) == "7.5 m/s from the north"
-  expect wind_words(wind(230.0, 12.0)) == "12 m/s from the south-west"
-  expect wind_words(wind(230.0, 0.0)) == "no wind"
+  expect wind_words(wind(each(0.0, 22.0, 350.0, 360.0), 7.5)) == ("7.5 m/s", "from the north")
+  expect wind_words(wind(230.0, 12.0)) == ("12 m/s", "from the south-west")
+  expect wind_words(wind(230.0, 0.0)) == ("no wind", "")
 }
 
 test "the snow turns with the wind, and stops in a calm" {

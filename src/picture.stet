@@ -12,10 +12,11 @@ const title = "Taking turns in the huddle"
 const lead =
   "Nobody is in charge. The coldest penguin that can leave just walks around to a warmer place."
 
-const scene_area = Area { x: 24.0, y: 84.0, width: 720.0, height: 540.0 }
-const weather_area = Area { x: 34.0, y: 94.0, width: 260.0, height: 50.0 }
-const map_area = Area { x: 614.0, y: 94.0, width: 120.0, height: 92.0 }
-const key_area = Area { x: 34.0, y: 588.0, width: 200.0, height: 26.0 }
+// The three panels are beside the scene, so that they can't hide a bird.
+const scene_area = Area { x: 24.0, y: 84.0, width: 580.0, height: 540.0 }
+const weather_area = Area { x: 612.0, y: 84.0, width: 132.0, height: 136.0 }
+const map_area = Area { x: 612.0, y: 228.0, width: 132.0, height: 336.0 }
+const key_area = Area { x: 612.0, y: 572.0, width: 132.0, height: 52.0 }
 const timeline_area = Area { x: 24.0, y: 662.0, width: 720.0, height: 26.0 }
 const bars_area = Area { x: 800.0, y: 112.0, width: 368.0, height: 380.0 }
 const evenness_area = Area { x: 800.0, y: 560.0, width: 368.0, height: 108.0 }

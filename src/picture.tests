@@ -135,7 +135,7 @@ test "a warm bird is orange and a cold one is blue, as the key says" {
   }
 
   (warm, cold) = key.cut_text(">warm</text>")
-  expect float(attribute(after(warm, "<text"), "x")) < rect(swatches[0]).x
+  expect float(attribute(after(warm, "<text"), "x")) == rect(swatches[0]).x
   expect float(attribute(cold else "", "x")) > rect(swatches[swatches.size - 1]).x
 }
 
@@ -435,13 +435,14 @@ test "the snow and the report change when the weather does" {
   snow = animation(picture, "snow", "transform")
   expect snow.ticks[..2] == [0, 120] and snow.values[..2] == ["270", "20"]
 
-  (tick, words) = each((119, "12 m/s from the west"), (120, "20 m/s from the north"))
+  (tick, words) =
+    each((119, [">12 m/s<", ">from the west<"]), (120, [">20 m/s<", ">from the north<"]))
   shown = picture.split_text("<g visibility=").list()[1..].filter(report_text => {
     visibility = first_animation(report_text, "visibility")
     visibility.values[visibility.latest(tick)] == "visible"
   })
 
-  expect shown.size == 1 and before(shown[0], "</g>").contains(words)
+  expect shown.size == 1 and words.all(line => before(shown[0], "</g>").contains(line))
 }
 
 test "a viewer that doesn't animate shows no snow if the run ends in a calm" {

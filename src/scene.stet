@@ -3,9 +3,14 @@ import colors
 import ./hex { Cell, Point }
 import ./recording { Change, History, Recording, coldest_shade }
 import ./svg { Area, Key, Playback, final_value, label, number }
+import ./weather { ticks_per_minute }
 
 // The scene's own units, in which the artwork is drawn.
 const cell_width = 100.0
+
+// The followed bird's ring and number reach up to a cell from its middle. They're never drawn
+// smaller than this, so that they can still be found in a big huddle.
+const least_marker_scale = 0.35
 
 // Runs from orange through cream to blue, which people who are color-blind can tell apart too.
 pub fn tint(shade: Int) -> Text {
@@ -16,8 +21,13 @@ pub fn tint(shade: Int) -> Text {
 }
 
 pub fn draw(recorded: Recording, playback: Playback, followed: Size, area: Area) -> Text {
-  scale =
-    min(scale_to_fit(recorded.reach.x, area.width), scale_to_fit(recorded.reach.y, area.height))
+  // The view only catches up with the center once a minute. The center moves by at most one bird's
+  // share of a cell in a tick, and can stray for half of that minute.
+  lag = F64(ticks_per_minute) / 2.0 / F64(recorded.birds.size)
+  scale = min(
+    scale_to_fit(recorded.reach.x + lag, area.width),
+    scale_to_fit(recorded.reach.y + lag, area.height),
+  )
   view = recorded.minutes.map(minute => {
     Key { time: minute.time, value: position(hex.origin.center().minus(minute.center)) }
   })
@@ -35,9 +45,12 @@ pub fn draw(recorded: Recording, playback: Playback, followed: Size, area: Area)
     """
 }
 
-// The margin leaves room for the followed bird's ring, and for the view lagging the huddle.
+// Leaves room for the marker on the farthest bird, whether it's to scale or at its least size. A
+// small huddle isn't magnified to fill the view.
 fn scale_to_fit(reach: F64, room: F64) -> F64 {
-  room / (2.0 * (max(reach, 3.0) + 1.3) * cell_width)
+  cells = max(reach, 3.3)
+  half = room / 2.0 / cell_width
+  min(half / (cells + 1.0), (half - least_marker_scale) / cells)
 }
 
 fn position(point: Point) -> Text {
@@ -78,10 +91,9 @@ fn penguin(bird: Size, history: History, playback: Playback) -> Text {
   "<g id='bird-{bird + 1}'>{carried_along(history.cells, playback, body)}</g>"
 }
 
-// In a big huddle the ring is wider than its bird, so that it can still be found.
 fn marker(bird: Size, cells: [Change<Cell>], playback: Playback, scale: F64) -> Text {
   tag = label(0.0, -64.0, "tag", "{bird + 1}")
-  ring = "<g transform='scale({number(max(0.35 / scale, 1.0))})'><use href='#ring'/>{tag}</g>"
+  ring = "<g transform='scale({number(max(least_marker_scale / scale, 1.0))})'><use href='#ring'/>{tag}</g>"
   "<g id='followed'>{carried_along(cells, playback, ring)}</g>"
 }
 

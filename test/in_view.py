@@ -15,7 +15,7 @@ NIGHT = Path(__file__).resolve().parent.parent / "weather" / "winter-night.csv"
 TICKS = 2880
 
 # For each number of birds, the width that one had on a page of 1,200 by 720.
-FORMER_WIDTHS = {1: 62.8, 19: 57.23, 37: 48.16, 60: 44.12, 200: 24.65, 1000: 14.18, 10_000: 4.99}
+FORMER_WIDTHS = {1: 62.8, 19: 57.23, 37: 48.16, 43: 46.44, 60: 44.12, 200: 24.65, 1000: 14.18, 10_000: 4.99}
 
 
 def numbers(text):
