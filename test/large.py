@@ -1,8 +1,12 @@
 #!/usr/bin/env python3
-"""Runs the built program, $PROGRAM, on a whole colony and on a week of weather."""
+"""Runs the built program, $PROGRAM, on the most birds and on the longest record.
+
+Given a number of birds and of hours, it runs just that.
+"""
 import csv
 import os
 import subprocess
+import sys
 import xml.etree.ElementTree as xml
 
 
@@ -29,5 +33,8 @@ def check(birds, hours):
         assert int(elements[f"outside-{row['bird']}"].get("width")) == outside
 
 
-check(birds=5000, hours=8)
-check(birds=100, hours=168)
+if len(sys.argv) > 1:
+    check(birds=int(sys.argv[1]), hours=int(sys.argv[2]))
+else:
+    check(birds=10_000, hours=8)
+    check(birds=100, hours=744)
