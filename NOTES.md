@@ -1,10 +1,7 @@
 # Notes
 
 ## Open questions about the spec
-- It doesn't say whether several birds may walk at once. Here one walks at a time, so "the others" means all of them. A big huddle therefore needs a long record before everyone has had a turn.
-- It doesn't say what makes a bird "free". Here a bird is free if it's on the edge, the others stay connected without it, and it can reach a warmer place downwind.
-- It gives no heat model. This one is an illustration with plausible shapes, and isn't fitted to measurements of real penguins.
-- Should the huddle always come out fair? Here nothing forces it. In eight hours of steady wind, a bird can be outside for the whole run, and in a wind of half a meter a second the turns can stop altogether. A rule such as giving up a place after a time would change that, but the birds would no longer just seek warmth.
+None.
 
 ## Rules that must always hold
 1. The number of birds never changes.
@@ -18,6 +15,10 @@
 9. Every bird is in view for the whole run. No panel hides one, and the scene's border cuts none off. Only the trail may be cut off, and not the ring or its number.
 
 ## Other rules that a user would notice
+- Fairness isn't forced. Birds only seek warmth, and the program reports what comes of it.
+- A bird is free if it's on the edge, the others stay connected without it, and it can reach a warmer place downwind.
+- One bird walks at a time, for now, so "the others" means all of them. A big huddle therefore needs a long record before everyone has had a turn.
+- The heat model is an illustration with plausible shapes, and isn't fitted to measurements of real penguins.
 - Birds start warm, packed in a disk. They're numbered outward from the middle.
 - A bird that has been losing 80 W or less is comfortable, and stays. So nobody moves in mild weather.
 - With no wind there's no sheltered side, and nobody sets off. In a very light wind there may be no warmer place either.

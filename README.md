@@ -42,15 +42,18 @@ That's whole minutes, the degrees clockwise from north that the wind comes from,
 | `wind_speed` | from 0 to 90 m/s |
 | `temperature` | from -90 to 60 °C |
 
-Both ends are allowed. Anything beyond them is refused with exit 2 before the run starts, so nothing is printed on standard output, and no file is made or changed.
+Both ends are allowed. Anything beyond them is refused with exit 2 before the run starts, so nothing is printed on standard output, and no file is made or changed. A large run can still be slow, and prints nothing until it's done: 31 days take seconds for 37 birds, and minutes for 10,000.
 
 That refuses the 999.9, 99.9 or -99.9 that a station writes for a missing wind speed or temperature. No reading is guessed, and no row is skipped. But a marker inside a column's range, such as a temperature of -9.9 or a `wind_from` of 99.9, can't be told from a reading, so it's believed.
 
 ## The model
 A tick is ten seconds, and a walking bird crosses one cell in each. Every standing bird shelters the cells behind it. A bird's heat loss grows with the cold, its open sides and the wind that reaches it, and how cold it feels follows that loss with a lag. When nobody is walking, the coldest free bird goes around the edge to the warmest place downwind. The model is an illustration, so don't quote its kilojoules as measurements.
 
+Fairness isn't forced. Birds only seek warmth, and the program reports what comes of it, so a run can come out uneven. In a steady wind, a bird can be outside all night, and in a very light wind the turns can stop altogether. One bird walks at a time, so a big huddle needs a long record before everyone has had a turn.
+
 ## What's proved and what's tested
-Proved, for any number of birds and any weather. A run never loops forever, but the proofs don't rule out a crash, such as running out of memory.
+Proved, for any number of birds and any weather within the limits. A run never loops forever, but the proofs don't rule out a crash, such as running out of memory.
+- No run is started with a number of birds, a total of minutes, a wind speed or a temperature that's beyond its limit.
 - The number of birds never changes, and no two share a cell.
 - The standing birds are always connected, so a bird leaves only if the others remain so.
 - In a tick, only the walker moves, and only to an empty cell that's beside it and on the edge of the standing birds.
@@ -60,6 +63,7 @@ Proved, for any number of birds and any weather. A run never loops forever, but 
 - A bird only sets off in a wind, for a place that's downwind and warmer than the one it leaves. No place downwind that it could walk to and settle in is warmer still, and if it can leave and there's a warmer one, it counts as free.
 
 Where the proofs stop:
+- The limits are proved of the values that were read. That input within them is accepted, and that a refusal exits with 2, says why and writes nothing, are only tested.
 - "Warmer" and "downwind" are by the model's estimates as the bird sets off. The estimates themselves are only tested.
 - A bird may only leave or settle where its neighbors form one unbroken arc. That this keeps the others connected is proved. That it holds back no bird on the edge that could safely leave, and closes off no hole, is only tested.
 - That a route is a shortest one, and that the nearest of equally warm places is taken, are only tested, against a plain search.
@@ -67,4 +71,4 @@ Where the proofs stop:
 
 Checked at run time: each bird's starting cell is empty and touches the birds placed before it.
 
-Also only tested: reading the weather and the options, that each spell's weather is used in its turn, the counts of walks and heat lost, the measures of evenness, that the huddle creeps downwind, which bird is followed, that an output never replaces the weather or the other output, and the exit codes. The tests compare each figure of the summary and the table with the run. They play the SVG back, and compare its birds, tints, trail, strip and bars with the run at every tick, and its lines of evenness and its map at every minute. They read the SVG's text, and don't use a browser.
+Also only tested: reading the weather and the options, that each spell's weather is used in its turn, the counts of walks and heat lost, the measures of evenness, that the huddle creeps downwind, which bird is followed, that an output never replaces the weather or the other output, and the exit codes. The tests compare each figure of the summary and the table with the run. They play the SVG back, and compare its birds, tints, trail, strip and bars with the run at every tick, and its lines of evenness and its map at every minute. They also check at every tick that each bird is inside the scene's border and clear of the panels. They read the SVG's text, and don't use a browser.
