@@ -68,7 +68,7 @@ pub fn Cluster.has_one_arc(self, cell: Cell) -> Bool {
   ])
 }
 
-fn is_one_arc(filled: [Bool; 6]) -> Bool {
+pub fn is_one_arc(filled: [Bool; 6]) -> Bool {
   var arcs = 0
   for side in 0..6 {
     if filled[side] and not filled[(side + 1) % 6] { arcs += 1 }

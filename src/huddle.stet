@@ -1,14 +1,12 @@
 // Where each bird is, and the only ways in which one can move. A bird is its position in `cells`.
 import ./cluster { Cluster }
 import ./hex { Cell, Point, touches }
+import ./procession { Walk }
 import ./rim { is_on_rim, is_route }
 
 pub type BirdCount = Int where 1 <= it <= 10_000, "must be from 1 to 10,000"
 
 pub type Role = inside | edge | walking
-
-// The route begins with the cell that the bird is in now, and ends with its new place.
-pub data Walk { bird: Size, route: List<Cell> }
 
 pub type Huddle {
   pub readonly cells: List<Cell>,

@@ -1,7 +1,8 @@
 // Takes a huddle through a record of weather, a tick at a time, and keeps each bird's account.
 import ./heat { Air }
 import ./hex { Cell, touches }
-import ./huddle { BirdCount, Huddle, Role, Walk, is_one_step }
+import ./huddle { BirdCount, Huddle, Role, is_one_step }
+import ./procession { Walk }
 import ./turns
 import ./weather { Spell, ticks_per_minute }
 

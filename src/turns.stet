@@ -2,7 +2,8 @@
 // bird only looks for a warmer place for itself.
 import ./heat { Air }
 import ./hex { Cell }
-import ./huddle { Huddle, Walk }
+import ./huddle { Huddle }
+import ./procession { Walk }
 import ./rim { Rim, finds_every_route }
 
 // A bird's chill is the watts that it has been losing lately. Up to this, it's content to stay.
