@@ -104,6 +104,15 @@ pub fn Cluster.remove(edit self, cell: Cell) {
   }
 }
 
+pub fn Cluster.without(self, cell: Cell) -> Cluster {
+  proved require @has_one_arc(cell)
+  claim every other: Cell { result.has(other) == (other != cell and @has(other)) }
+
+  var rest = copy self
+  rest.remove(cell)
+  rest
+}
+
 // If a removed cell's neighbors are all on one side of a split, the cell can be put back on that
 // side. That gives a split of the connected cells from before, which can't have divided them.
 proof fn put_back(split: Split, before: Set<Cell>, after: Set<Cell>, cell: Cell) {

@@ -1,7 +1,7 @@
 // Where each bird is, and the only ways in which one can move. A bird is its position in `cells`.
 import ./cluster { Cluster }
 import ./hex { Cell, Point, touches }
-import ./procession { Walk }
+import ./procession { Walk, are_clear, can_finish }
 import ./rim { is_on_rim, is_route }
 
 pub type BirdCount = Int where 1 <= it <= 10_000, "must be from 1 to 10,000"
@@ -11,7 +11,8 @@ pub type Role = inside | edge | walking
 pub type Huddle {
   pub readonly cells: List<Cell>,
   pub readonly standing: Cluster,  // This is always connected.
-  pub readonly walk: Walk?,
+  pub readonly planned: Cluster,   // the huddle as it will be once every walker has settled
+  pub readonly walks: List<Walk>,  // in the order in which they began
 }
   // No two birds share a cell.
   claim every a, here in @cells {
@@ -22,17 +23,35 @@ pub type Huddle {
   claim every bird, cell in @cells { @standing.has(cell) == not @is_walking(bird) }
   claim every cell in @standing.cells { @cells.has(cell) }
 
-  claim if @walk is some(walk) {
-    walk.bird < @cells.size
-      and is_route(walk.route, @standing)
-      and walk.route[0] == @cells[walk.bird]
+  // `planned` has those cells and the walkers' places, and no others.
+  claim every cell: Cell {
+    @planned.has(cell) == (@standing.has(cell) or any walk in @walks { walk.place() == cell })
+  }
+
+  // Each walk is a different bird's, and goes from that bird's cell, a cell at a time.
+  claim every a, first in @walks {
+    every b, second in @walks { a == b or first.bird != second.bird }
+  }
+
+  claim every walk in @walks {
+    walk.bird < @cells.size and walk.route[0] == @cells[walk.bird]
+  }
+  claim every walk in @walks {
+    every at in 1..walk.route.size { touches(walk.route[at - 1], walk.route[at]) }
+  }
+
+  // Nothing is in any walker's way, and each one is on the edge when it arrives.
+  claim are_clear(@standing, @walks)
+  claim every walk in @walks {
+    if walk.has_arrived() { is_on_rim(walk.place(), @standing) }
   }
 
 // Packs the birds as close to the origin as they'll go, with the first one in the middle.
 pub fn Huddle.new(count: BirdCount) -> Huddle {
-  claim result.cells.size == count and result.walk is none
+  claim result.cells.size == count and result.walks.is_empty()
 
-  var huddle = Huddle { cells: [hex.origin], standing: Cluster.new(hex.origin), walk: none }
+  middle = Cluster.new(hex.origin)
+  var huddle = Huddle { cells: [hex.origin], standing: middle, planned: middle, walks: [] }
   nearest = hex.disk(count.isqrt())
   for bird in 1..count {
     // allow(slow-guard): the check only looks at six neighbors, once for each bird.
@@ -43,14 +62,15 @@ pub fn Huddle.new(count: BirdCount) -> Huddle {
 }
 
 fn Huddle.add_bird(edit self, cell: Cell) {
-  require @walk is none, not @standing.has(cell), @standing.is_beside(cell)
-  claim @cells == old @cells + [cell] and @walk is none
+  require @walks.is_empty(), not @standing.has(cell), @standing.is_beside(cell)
+  claim @cells == old @cells + [cell] and @walks.is_empty()
 
   @cells.push(cell)
   @standing.add(cell)
+  @planned.add(cell)
 }
 
-pub fn Huddle.is_walking(self, bird: Int) -> Bool { @walk is some(walk) and walk.bird == bird }
+pub fn Huddle.is_walking(self, bird: Int) -> Bool { @walks.any(walk => walk.bird == bird) }
 
 pub fn Huddle.role(self, bird: Size) -> Role {
   if @is_walking(bird) {
@@ -71,34 +91,43 @@ pub fn Huddle.center(self) -> Point {
   }
 }
 
-// Whether a bird is on the edge, and the others would stay connected without it.
+// Whether a standing bird is on the edge of the planned huddle, and the rest of that would stay
+// connected without it.
 pub fn Huddle.can_leave(self, bird: Size) -> Bool {
-  @walk is none and @standing.has_one_arc(@cells[bird])
+  @planned.has_one_arc(@cells[bird]) and not @is_walking(bird)
 }
 
-// Returns the cells of all the birds but this one.
+// Returns the cells of all the birds but this one, as they will be once every walker has settled.
 pub fn Huddle.without(self, bird: Size) -> Cluster {
   proved require bird < @cells.size and @can_leave(bird)
   claim every cell: Cell {
-    result.has(cell) == (cell != @cells[bird] and @standing.has(cell))
+    result.has(cell) == (cell != @cells[bird] and @planned.has(cell))
   }
 
   claim is_on_rim(@cells[bird], result)
 
-  var others = @standing
-  others.remove(@cells[bird])
-  others
+  @planned.without(@cells[bird])
+}
+
+// Whether the birds that are really standing would stay connected if this walk began, and it could
+// be finished along with all those under way.
+pub fn Huddle.has_room_for(self, walk: Walk) -> Bool {
+  start = walk.route[0]
+  @standing.has_one_arc(start) and can_finish(@standing.without(start), @walks + [walk])
 }
 
 // Starts a walk. The bird stays where it is until `step` is called.
 pub fn Huddle.send(edit self, take walk: Walk) {
-  proved require @is_possible(walk)
-  claim @cells == old @cells and @walk == old walk
+  proved require @is_possible(walk) and @has_room_for(walk)
+  claim @cells == old @cells and @walks == old @walks + [old walk]
 
-  @standing = @without(walk.bird)
-  @walk = walk
+  @planned = @without(walk.bird)
+  @planned.add(walk.place())
+  @standing.remove(walk.route[0])
+  @walks.push(walk)
 }
 
+// Whether a bird could take this walk in the planned huddle.
 pub spec fn Huddle.is_possible(self, walk: Walk) -> Bool {
   walk.bird < @cells.size
     and @can_leave(walk.bird)
@@ -107,7 +136,7 @@ pub spec fn Huddle.is_possible(self, walk: Walk) -> Bool {
     and walk.route[0] == @cells[walk.bird]
 }
 
-// Each bird is where it was, unless it's the walker and has stepped into an empty cell beside it,
+// Each bird is where it was, unless it's a walker and has stepped into an empty cell beside it,
 // on the edge of the standing birds.
 pub spec fn is_one_step(before: [Cell], after: Huddle) -> Bool {
   after.cells.size == before.size and every bird, cell in after.cells {
@@ -120,36 +149,34 @@ pub spec fn is_one_step(before: [Cell], after: Huddle) -> Bool {
 }
 
 // The same bird is on the same route, and has one cell fewer to go.
-pub spec fn Huddle.has_advanced(self, before: Walk) -> Bool {
-  before.route.size > 1
-    and @walk is some(walk)
-    and walk.bird == before.bird
-    and walk.route == before.route[1..]
+pub spec fn is_one_further(before: Walk, after: Walk) -> Bool {
+  after.bird == before.bird and after.route == before.route[1..]
 }
 
-// Moves the walker, if there is one, to the next cell of its route.
-pub fn Huddle.step(edit self) {
-  claim is_one_step(old @cells, self)
-  claim if (old @walk) is some(walk) and walk.route.size > 1 {
-    @has_advanced(walk)
-  } else {
-    @cells == old @cells and @walk == old @walk
-  }
+pub spec fn Huddle.has_advanced(self, before: Walk) -> Bool {
+  any walk in @walks { is_one_further(before, walk) }
+}
 
-  if edit @walk is some(walk) and walk.route.size > 1 {
+// Moves each walker to the next cell of its route.
+pub fn Huddle.step(edit self) {
+  proved require every walk in @walks { not walk.has_arrived() }
+  claim is_one_step(old @cells, self)
+  claim @walks.size == (old @walks).size
+  claim every at, walk in @walks { is_one_further((old @walks)[at], walk) }
+
+  for edit walk in @walks {
     _ = walk.route.remove(0)
     @cells[walk.bird] = walk.route[0]
   }
 }
 
-// A walker that has reached its new place stands there.
+// The walkers that have reached their new places stand there, in the order in which they set off.
 pub fn Huddle.settle(edit self) {
   claim @cells == old @cells
-  claim @walk == if (old @walk) is some(walk) and walk.route.size == 1 { none } else { old @walk }
+  claim @walks == (old @walks).filter(walk => not walk.has_arrived())
 
-  if @walk is some(walk) and walk.route.size == 1 {
-    @standing.add(walk.route[0])
-    @walk = none
+  while @walks.find_where(walk => walk.has_arrived()) is some(at) {
+    @standing.add(@walks.remove(at).place())
   }
 }
 

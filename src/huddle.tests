@@ -23,7 +23,7 @@ test "a bird leaves, walks its route a cell at a time, and settles" {
   bird = huddle.cells.find(Cell { q: -1, r: 0 }) else panic("seven birds make a hexagon")
   route = rim.Rim(huddle.without(bird), huddle.cells[bird]).route_to(Cell { q: 2, r: -1 })
   huddle.send(Walk { bird, route })
-  expect huddle.role(0) == :edge and not huddle.can_leave(0)
+  expect huddle.role(0) == :edge and huddle.can_leave(0) and not huddle.can_leave(bird)
 
   for cell in route[1..] {
     huddle.step()
@@ -31,7 +31,7 @@ test "a bird leaves, walks its route a cell at a time, and settles" {
     huddle.settle()
   }
 
-  expect huddle.role(bird) == :edge and huddle.walk is none
+  expect huddle.role(bird) == :edge and huddle.walks.is_empty()
 }
 
 test "birds are numbered outward, and leave no nearer cell empty" {

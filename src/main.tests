@@ -189,7 +189,7 @@ test "without --follow, the first bird that walks is followed" with scenarios {
   record = "{header}30,{each(0, 100, 200, 270)},16,-22\n"
   var walkers = List<Size>()
   _ = run.simulate(19, weather.parse(record), now => {
-    if now.huddle.walk is some(walk) { walkers.push_unique(walk.bird) }
+    for walk in now.huddle.walks { walkers.push_unique(walk.bird) }
   })
 
   expect walkers.size > 1 and walkers[0] > 0

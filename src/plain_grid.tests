@@ -1,4 +1,5 @@
 // Slow and obvious geometry on plain lists, for tests to compare the real code with.
+import ./cluster { Cluster }
 import ./hex { Cell }
 
 pub fn are_adjacent(a: Cell, b: Cell) -> Bool {
@@ -20,6 +21,20 @@ pub fn is_one_piece(cells: [Cell]) -> Bool {
   }
 
   reached.size == cells.size
+}
+
+// The cells may come in any order, so long as they're in one piece.
+pub fn cluster_of(cells: [Cell]) -> Cluster {
+  require is_one_piece(cells)
+
+  var cluster = Cluster.new(cells[0])
+  while cluster.cells.size < cells.size {
+    for cell in cells {
+      if cluster.is_beside(cell) { cluster.add(cell) }
+    }
+  }
+
+  cluster
 }
 
 pub fn neighbor_count(cells: [Cell], cell: Cell) -> Int {

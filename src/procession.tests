@@ -1,11 +1,6 @@
 import random
+import ./plain_grid { cluster_of }
 import ./plain_walks { Mishap, first_mishap }
-
-fn cluster_of(cells: [Cell]) -> Cluster {
-  var cluster = Cluster.new(cells[0])
-  for cell in cells[1..] { cluster.add(cell) }
-  cluster
-}
 
 fn walks_along(routes: [List<(Int, Int)>]) -> List<Walk> {
   List.filled_by(routes.size, bird => {

@@ -1,8 +1,4 @@
-fn cluster_of(cells: [Cell]) -> Cluster {
-  var cluster = Cluster.new(cells[0])
-  for cell in cells[1..] { cluster.add(cell) }
-  cluster
-}
+import ./plain_grid { cluster_of }
 
 test "a bird goes around the others by the shorter side" {
   rim = Rim(cluster_of(hex.disk(1)), Cell { q: -2, r: 0 })

@@ -1,13 +1,15 @@
 // Takes a huddle through a record of weather, a tick at a time, and keeps each bird's account.
 import ./heat { Air }
 import ./hex { Cell, touches }
-import ./huddle { BirdCount, Huddle, Role, is_one_step }
+import ./huddle { BirdCount, Huddle, Role, is_one_further, is_one_step }
 import ./procession { Walk }
 import ./turns
 import ./weather { Spell, ticks_per_minute }
 
 // A bird's chill follows its heat loss with a lag of about five minutes.
 const chill_lag_ticks = 30.0
+
+pub type WalkerCount = Int where 1 <= it <= 100
 
 pub data Tally { inside: Size = 0, edge: Size = 0, walking: Size = 0 }
 
@@ -22,8 +24,10 @@ pub type Run {
   pub readonly huddle: Huddle,
   pub readonly birds: List<Bird>,
   pub readonly ticks: Size,
+  pub readonly walkers: WalkerCount,  // how many birds may walk at once
 }
   claim @birds.size == @huddle.cells.size
+  claim @huddle.walks.size <= @walkers
 
   // Each bird's inside, edge and walking ticks add up to the run.
   claim every bird in @birds {
@@ -61,15 +65,15 @@ pub fn kilojoules(watts: F64, ticks: Int) -> F64 {
   watts * F64(ticks) * 60.0 / F64(ticks_per_minute) / 1000.0
 }
 
-pub fn Run.new(count: BirdCount) -> Run {
-  claim result.birds.size == count and result.ticks == 0
+pub fn Run.new(count: BirdCount, walkers: WalkerCount = 1) -> Run {
+  claim result.birds.size == count and result.ticks == 0 and result.walkers == walkers
 
-  Run { huddle: Huddle(count), birds: List.filled(count, Bird {}), ticks: 0 }
+  Run { huddle: Huddle(count), birds: List.filled(count, Bird {}), ticks: 0, walkers }
 }
 
 // A walker settles at the start of the tick after its last step, so each step is one walking tick.
 pub fn Run.tick(edit self, air: Air) {
-  claim @ticks == old @ticks + 1
+  claim @ticks == old @ticks + 1 and @walkers == old @walkers
   claim is_one_step(old @huddle.cells, @huddle)
 
   // Each bird's tick is counted under what it really did.
@@ -82,22 +86,24 @@ pub fn Run.tick(edit self, air: Air) {
   }
 
   // A walker never waits, turns back or changes its route, whatever the weather does.
-  claim if (old @huddle.walk) is some(walk) and walk.route.size > 1 { @huddle.has_advanced(walk) }
+  claim every walk in old @huddle.walks { walk.has_arrived() or @huddle.has_advanced(walk) }
 
-  // Otherwise a bird that sets off is cold, and takes the first step of its best walk.
+  // At most one bird sets off. It's cold and free, and takes the first step of its planned walk.
   spec settled = (old @huddle).settled()
   spec chills = (old @birds).map(bird => bird.chill)
-  claim if settled.walk is none and @huddle.walk is some(walk) {
+  claim settled.walks.size <= @huddle.walks.size <= settled.walks.size + 1
+  claim if @huddle.walks.get(settled.walks.size) is some(walk) {
     chills[walk.bird] > 80.0
-      and turns.best_walk(settled, walk.bird, air) is some(best)
-      and @huddle.has_advanced(best)
+      and turns.free_walk(settled, walk.bird, air) is some(best)
+      and is_one_further(best, walk)
   }
 
-  // No free bird was passed over, going by the chills that the birds really had.
-  claim if settled.walk is none {
+  // If one more could walk, no free bird was passed over, going by the chills that the birds really
+  // had.
+  claim if settled.walks.size < @walkers {
     every index in 0..chills.size {
-      if turns.goes_first(index, @huddle.walk?.bird, chills) {
-        turns.best_walk(settled, index, air) is none
+      if turns.goes_first(index, @huddle.walks.get(settled.walks.size)?.bird, chills) {
+        turns.free_walk(settled, index, air) is none
       }
     }
   }
@@ -112,7 +118,7 @@ pub fn Run.tick(edit self, air: Air) {
   }
 
   @huddle.settle()
-  if @huddle.walk is none
+  if @huddle.walks.size < @walkers
       and turns.next_walk(@huddle, @birds.map(bird => bird.chill), air) is some(walk) {
     @birds[walk.bird].walks += 1
     @huddle.send(walk)
@@ -140,31 +146,36 @@ pub fn Run.tick(edit self, air: Air) {
 // This is only here for its claim: in any weather, a walker stands in its new place after one tick
 // for each step of its route.
 pub fn walker_arrives(take state: Run, walk: Walk, airs: [Air]) -> Bool {
-  proved require state.huddle.walk == walk and airs.size == walk.route.size - 1
+  proved require state.huddle.walks.has(walk) and airs.size == walk.route.size - 1
   claim result
 
   for done, air in airs {
-    invariant state.huddle.walk is some(now)
-      and now.bird == walk.bird
-      and now.route == walk.route[done..]
+    invariant any now in state.huddle.walks {
+      now.bird == walk.bird and now.route == walk.route[done..]
+    }
 
     state.tick(air)
   }
 
   settled = state.huddle.settled()
-  settled.walk is none and settled.cells[walk.bird] == walk.route[airs.size]
+  not settled.is_walking(walk.bird) and settled.cells[walk.bird] == walk.place()
 }
 
 // Runs the whole record, and shows `watch` the state after each tick.
-pub fn simulate(count: BirdCount, spells: [Spell], watch: fn(Run)) -> Run {
+pub fn simulate(
+  count: BirdCount,
+  spells: [Spell],
+  walkers: WalkerCount = 1,
+  watch: fn(Run),
+) -> Run {
   claim terminates
-  claim result.huddle.cells.size == count
+  claim result.huddle.cells.size == count and result.walkers == walkers
   claim every bird in result.birds {
     bird.tally.inside + bird.tally.edge + bird.tally.walking
       == spells.sum(spell => spell.minutes) * 6
   }
 
-  var run = Run(count)
+  var run = Run(count, walkers)
   for at, spell in spells {
     invariant run.ticks == spells[..at].sum(earlier => earlier.minutes) * 6
 

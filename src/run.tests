@@ -1,6 +1,7 @@
-import ./plain_grid { are_adjacent, has_holes, is_one_piece, neighbor_count }
+import ./plain_grid { are_adjacent, cluster_of, has_holes, is_one_piece, neighbor_count }
 
 type Few = Int where 1 <= it <= 24
+type FewWalkers = Int where 1 <= it <= 8
 type WholeSpeed = Int where 0 <= it <= 90
 type WholeCelsius = Int where -90 <= it <= 60
 data Gust { minutes: Few, wind_from: u16, wind_speed: WholeSpeed, temperature: WholeCelsius }
@@ -13,17 +14,33 @@ test "the rules hold at every tick, judged from the birds' cells alone" (
   count: Few,
   gusts: [Gust; 3],
 ) {
-  spells = gusts.flat_map(gust => {
+  expect_rules_to_hold(count, 1, spells_of(gusts))
+}
+
+test "the rules hold with several walkers too" (count: Few, walkers: FewWalkers, gusts: [Gust; 3]) {
+  expect_rules_to_hold(count, walkers, spells_of(gusts))
+}
+
+test "the rules hold in a crowded procession, though the wind turns right around" {
+  spells =
+    steady(15, 270.0, 20.0, -35.0) + steady(1, 0.0, 0.0, -35.0) + steady(15, 90.0, 20.0, -35.0)
+  expect_rules_to_hold(each(2, 3, 5, 19, 80), each(2, 5, 100), spells)
+}
+
+fn spells_of(gusts: [Gust]) -> List<Spell> {
+  gusts.flat_map(gust => {
     steady(gust.minutes, F64(gust.wind_from % 361), F64(gust.wind_speed), F64(gust.temperature))
   })
+}
 
+fn expect_rules_to_hold(count: Int, walkers: Int, spells: [Spell]) {
   var before = Huddle(count).cells, tallies = List.filled(count, Tally {})
-  finished = simulate(count, spells, now => {
+  finished = simulate(count, spells, walkers, now => {
     cells = now.huddle.cells
     expect cells.size == count and Set.of(cells).size == count
 
     standing = cells.filter(cell => before.has(cell))
-    expect standing.size >= count - 1 and is_one_piece(standing) and not has_holes(standing)
+    expect standing.size >= count - walkers and is_one_piece(standing) and not has_holes(standing)
 
     for bird, cell in cells {
       if cell != before[bird] {
@@ -70,7 +87,7 @@ test "a run sends the bird whose chill is worst, and counts its walk" {
     chills = state.birds.map(bird => bird.chill)
     state.tick(air)
 
-    if settled.walk is none and state.huddle.walk is some(walk) {
+    if settled.walks.is_empty() and state.huddle.walks is [walk] {
       walks[walk.bird] += 1
       for other, chill in chills {
         expect chill <= chills[walk.bird] or turns.best_walk(settled, other, air) is none
@@ -92,7 +109,7 @@ test "birds start warm, and a walker feels the wind but shelters nobody" {
   // While one of two birds walks, the other loses the 336 W that a lone bird would.
   var earlier = Run(2).birds, walking_ticks = 0
   _ = simulate(2, steady(20, 270.0, 16.0, -22.0), now => {
-    if now.huddle.walk is some(walk) {
+    if now.huddle.walks is [walk] {
       losses = [0, 1].map(bird => now.birds[bird].heat_lost - earlier[bird].heat_lost)
       expect (losses[1 - walk.bird] - 3.36).abs() < 1e-9 and 2.0 < losses[walk.bird] < 3.0
       walking_ticks += 1
@@ -106,10 +123,45 @@ test "birds start warm, and a walker feels the wind but shelters nobody" {
 
 test "a walker arrives, though the wind turns right around" {
   var state = Run(19)
-  while state.huddle.walk is none { state.tick(Air(steady(1, 270.0, 16.0, -22.0)[0])) }
-  walk = state.huddle.walk else panic("the loop waited for one")
+  while state.huddle.walks.is_empty() { state.tick(Air(steady(1, 270.0, 16.0, -22.0)[0])) }
+  walk = state.huddle.walks[0]
   airs = walk.route[1..].map(_ => Air(steady(1, 90.0, 30.0, -40.0)[0]))
   expect airs.size > 1 and walker_arrives(state, walk, airs)
+}
+
+test "each of several walkers takes the whole route that it set off on, a step in every tick" {
+  spells =
+    steady(10, 270.0, 20.0, -35.0) + steady(1, 0.0, 0.0, -35.0) + steady(10, 90.0, 20.0, -35.0)
+  var ahead = List.filled(60, List<Cell>()), before = Huddle(60).cells, most = 0
+  _ = simulate(60, spells, 100, now => {
+    starters = now.huddle.walks.filter(walk => ahead[walk.bird].is_empty())
+    expect starters.size <= 1
+    for walk in starters { ahead[walk.bird] = walk.route }
+    most = max(most, ahead.count(route => not route.is_empty()))
+
+    for bird, edit route in ahead {
+      expect now.huddle.cells[bird] == if route.is_empty() { before[bird] } else { route.remove(0) }
+    }
+
+    before = now.huddle.cells
+  })
+
+  expect most > 5
+}
+
+test "heat loss goes by the birds that are really standing, and not by where walkers are heading" {
+  spells = steady(20, 300.0, 14.0, -30.0)
+  air = Air(spells[0])
+  var earlier = Run(37)
+  _ = simulate(37, spells, 100, now => {
+    standing = cluster_of(now.huddle.cells.filter(cell => earlier.huddle.cells.has(cell)))
+    for index, bird in now.birds {
+      watts = air.heat_loss(standing, now.huddle.cells[index])
+      expect (bird.heat_lost - earlier.birds[index].heat_lost - watts / 100.0).abs() < 1e-9
+    }
+
+    earlier = now
+  })
 }
 
 test "each tick has the weather of its own spell, however long the record is" {

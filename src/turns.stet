@@ -16,8 +16,9 @@ fn is_downwind(from: Cell, to: Cell, air: Air) -> Bool {
   to.center().minus(from.center()).dot(air.spell.downwind()) > least_progress
 }
 
-// Returns the walk that a bird would take, or none if it isn't free. Its new place is the warmest
-// one downwind, and the nearest of those that are equally warm.
+// Returns the walk that a bird plans, if it has one, in the huddle as it will be once every walker
+// has settled. Its new place is the warmest one downwind, and the nearest of those that are equally
+// warm.
 pub fn best_walk(huddle: Huddle, bird: Size, air: Air) -> Walk? {
   proved require bird < huddle.cells.size
   claim if result is some(walk) { walk.bird == bird and huddle.is_possible(walk) }
@@ -26,8 +27,8 @@ pub fn best_walk(huddle: Huddle, bird: Size, air: Air) -> Walk? {
   spec start = huddle.cells[bird]
   claim if result is some(walk) {
     air.spell.wind_speed != 0.0
-      and is_downwind(start, end_of(walk), air)
-      and air.heat_loss(huddle.without(bird), end_of(walk))
+      and is_downwind(start, walk.place(), air)
+      and air.heat_loss(huddle.without(bird), walk.place())
         < air.heat_loss(huddle.without(bird), start)
   }
 
@@ -36,10 +37,10 @@ pub fn best_walk(huddle: Huddle, bird: Size, air: Air) -> Walk? {
     every other: Walk {
       if other.bird == bird
           and huddle.is_possible(other)
-          and is_downwind(start, end_of(other), air) {
-        not (air.heat_loss(huddle.without(bird), end_of(other)) < air.heat_loss(
+          and is_downwind(start, other.place(), air) {
+        not (air.heat_loss(huddle.without(bird), other.place()) < air.heat_loss(
           huddle.without(bird),
-          if result is some(walk) { end_of(walk) } else { start },
+          if result is some(walk) { walk.place() } else { start },
         ))
       }
     }
@@ -49,7 +50,7 @@ pub fn best_walk(huddle: Huddle, bird: Size, air: Air) -> Walk? {
   rim = Rim(huddle.without(bird), huddle.cells[bird])
   prove every other: Walk {
     if other.bird == bird and huddle.is_possible(other) {
-      rim.is_place(end_of(other)) or end_of(other) == start
+      rim.is_place(other.place()) or other.place() == start
     }
   } by {
     finds_every_route(rim, other.route, other.route.size - 1)
@@ -95,20 +96,36 @@ fn warmer_place(rim: Rim, air: Air) -> Cell? {
   warmest
 }
 
-spec fn end_of(walk: Walk) -> Cell { walk.route.last() else hex.origin }
+// Returns a bird's planned walk, or none if it isn't free. A bird that has to give way tries no
+// other place or route.
+pub fn free_walk(huddle: Huddle, bird: Size, air: Air) -> Walk? {
+  proved require bird < huddle.cells.size
+  claim result
+    == if best_walk(huddle, bird, air) is some(walk) and huddle.has_room_for(walk) {
+      walk
+    } else {
+      none
+    }
+
+  // A bird only gives way to walkers.
+  claim if huddle.walks.is_empty() { result == best_walk(huddle, bird, air) }
+
+  walk = try best_walk(huddle, bird, air)
+  if huddle.has_room_for(walk) { walk } else { none }
+}
 
 // Returns the walk of the coldest free bird, unless that bird is comfortable.
 pub fn next_walk(huddle: Huddle, chills: [F64], air: Air) -> Walk? {
   require chills.size == huddle.cells.size
   claim if result is some(walk) {
     huddle.is_possible(walk)
-      and best_walk(huddle, walk.bird, air) == walk
+      and free_walk(huddle, walk.bird, air) == walk
       and chills[walk.bird] > 80.0
   }
 
   // No free bird has a better right to go than the one that's sent.
   claim every bird in 0..chills.size {
-    if goes_first(bird, result?.bird, chills) { best_walk(huddle, bird, air) is none }
+    if goes_first(bird, result?.bird, chills) { free_walk(huddle, bird, air) is none }
   }
 
   var coldest: Walk? = none, worst_chill = comfortable_chill
@@ -121,10 +138,10 @@ pub fn next_walk(huddle: Huddle, chills: [F64], air: Air) -> Walk? {
     }
 
     invariant every earlier in 0..bird {
-      if goes_first(earlier, coldest?.bird, chills) { best_walk(huddle, earlier, air) is none }
+      if goes_first(earlier, coldest?.bird, chills) { free_walk(huddle, earlier, air) is none }
     }
 
-    if chill > worst_chill and best_walk(huddle, bird, air) is some(walk) {
+    if chill > worst_chill and free_walk(huddle, bird, air) is some(walk) {
       coldest = walk
       worst_chill = chill
     }

@@ -1,5 +1,6 @@
 import random
-import ./plain_grid { has_holes, is_one_piece, neighbor_count, steps_around }
+import ./plain_grid { cluster_of, has_holes, is_one_piece, neighbor_count, steps_around }
+import ./plain_walks { Mishap, first_mishap }
 import ./run
 import ./weather { Spell }
 
@@ -50,16 +51,25 @@ const rounding_error = 1e-9
 
 data Choice { loss: F64, steps: Int }
 
+// Where each bird will be once every walker has settled.
+fn planned_cells(huddle: Huddle) -> List<Cell> {
+  var cells = huddle.cells
+  for walk in huddle.walks { cells[walk.bird] = walk.route[walk.route.size - 1] }
+  cells
+}
+
 // The lowest heat loss that a bird could get by moving, and the fewest steps that get it, found by
 // trying every cell nearby.
 fn plain_choice(huddle: Huddle, bird: Size, air: Air) -> Choice? {
+  if huddle.walks.any(walk => walk.bird == bird) { return none }
   start = huddle.cells[bird]
-  others = huddle.cells.filter(cell => cell != start)
+  planned = planned_cells(huddle)
+  others = planned.filter(cell => cell != start)
   if neighbor_count(others, start) == 6 or not is_one_piece(others) { return none }
-  standing = huddle.without(bird)
+  standing = cluster_of(others)
   warmer = Set.of(others.flat_map(cell => copy cell.neighbors()[..]))
     .keys()
-    .filter(cell => not huddle.cells.has(cell) and not has_holes(others + [cell]))
+    .filter(cell => not planned.has(cell) and not has_holes(others + [cell]))
     .filter(cell => cell.center().minus(start.center()).dot(air.spell.downwind()) > 0.001)
     .filter(cell => air.heat_loss(standing, cell) < air.heat_loss(standing, start) - rounding_error)
   loss = try warmer.map(cell => air.heat_loss(standing, cell)).min_by(watts => watts)
@@ -82,7 +92,7 @@ fn expect_plain_choices(huddle: Huddle, air: Air) {
 }
 
 fn after_walking(take huddle: Huddle) -> Huddle {
-  while huddle.walk is not none {
+  while not huddle.walks.is_empty() {
     huddle.step()
     huddle.settle()
   }
@@ -135,6 +145,65 @@ test "a steady wind along a line of the grid makes ties, and rounding doesn't se
   for _ in 0..400 {
     state.tick(air)
     settled = state.huddle.settled()
-    if settled.walk is none { expect_plain_choices(settled, air) }
+    if settled.walks.is_empty() { expect_plain_choices(settled, air) }
   }
+}
+
+type Verdict = free | would_split | blocked(Mishap)
+
+// Whether a bird may set off, found by playing out its plan along with the walks under way.
+fn plain_verdict(huddle: Huddle, plan: Walk) -> Verdict {
+  walks = huddle.walks + [plan]
+  standing = huddle.cells.filter(cell => not walks.any(walk => walk.route[0] == cell))
+  if not is_one_piece(standing) { return :would_split }
+  if first_mishap(standing, walks) is some(mishap) { :blocked(mishap) } else { :free }
+}
+
+test "with several walkers, birds plan, give way and set off as a plain search says" {
+  (count, walkers) = (each(2, 3, 4, 7, 12, 19), each(2, 3, 100))
+  var rng = random.new(u64(count + walkers)), state = run.Run(count, walkers)
+  for _ in 0..15 {
+    air = wind(F64(rng.below(24) * 15), F64(5 + rng.below(25)))
+    for _ in 0..12 {
+      settled = state.huddle.settled()
+      expect_plain_choices(settled, air)
+
+      chills = state.birds.map(bird => bird.chill)
+      coldest_free = List
+        .filled_by(count, bird => bird)
+        .filter(bird => chills[bird] > 80.0)
+        .sorted_by(bird => (-chills[bird], bird))
+        .filter_map(bird => best_walk(settled, bird, air))
+        .first_where(plan => plain_verdict(settled, plan) == :free)
+      var walks = copy settled.walks
+      if walks.size < walkers and coldest_free is some(plan) { walks.push(plan) }
+
+      state.tick(air)
+      expect state.huddle.walks == walks.map(walk => Walk { ..walk, route: walk.route[1..] })
+    }
+  }
+}
+
+// These birds walk to any place at all, as holes are hardly ever at stake in a round huddle.
+test "in a ragged huddle, a bird gives way for each of the reasons, and for no other" {
+  var rng = random.new(each(1, 2, 3)), huddle = Huddle(19), seen = Set<Verdict>()
+  for _ in 0..1000 {
+    huddle.settle()
+    var free_plans = List<Walk>()
+    for bird, cell in huddle.cells {
+      if not huddle.can_leave(bird) { continue }
+      rim = Rim(huddle.without(bird), cell)
+      places = rim.places()
+      plan = Walk { bird, route: rim.route_to(places[rng.below(places.size)]) }
+      verdict = plain_verdict(huddle, plan)
+      expect huddle.has_room_for(plan) == (verdict == :free)
+      seen.add(verdict)
+      if verdict == :free { free_plans.push(plan) }
+    }
+
+    if rng.choice(free_plans) is some(plan) { huddle.send(plan) }
+    huddle.step()
+  }
+
+  expect seen == Set.of(Mishap.all.map(mishap => Verdict.blocked(mishap)) + [:free, :would_split])
 }
