@@ -85,16 +85,16 @@ fn Animation.point_at(self, tick: Int) -> Point {
 }
 
 test "at every tick, each bird is drawn in its cell and its tint, and one has the ring" {
-  count = each(1, 2, 19)
+  (count, walkers) = (each(1, 2, 19), each(1, 100))
   followed = count - 1
-  picture = draw(recording.record(count, veering), followed, 1.0)
+  picture = draw(recording.record(count, veering, walkers), followed, 1.0)
   expect picture.count("href='#penguin'") == count
 
   places = List.filled_by(count, bird => animation(picture, "bird-{bird + 1}", "transform"))
   tints = List.filled_by(count, bird => animation(picture, "bird-{bird + 1}", "fill"))
   expect animation(picture, "followed", "transform") == places[followed]
   expect not tints.any(tint => tint.is_smooth)
-  finished = run.simulate(count, veering, now => {
+  finished = run.simulate(count, veering, walkers, now => {
     for bird, cell in now.huddle.cells {
       expect places[bird].point_at(now.ticks).minus(cell.center()).length() < 0.001
       expect tints[bird].values[tints[bird].latest(now.ticks)]
@@ -231,8 +231,8 @@ const bird_box = Area { x: -0.5, y: -0.55, width: 1.0, height: 1.1 }
 const marker_box = Area { x: -0.64, y: -0.95, width: 1.28, height: 1.56 }
 
 // Everything moves in straight lines between ticks, so this covers the frames between them too.
-fn expect_all_in_view(count: Int, spells: [Spell]) {
-  recorded = recording.record(count, spells)
+fn expect_all_in_view(count: Int, spells: [Spell], walkers: Int = 1) {
+  recorded = recording.record(count, spells, walkers)
   picture = draw(recorded, recorded.first_to_walk(), 1.0)
   clip = after(picture, "id='window'")
   (window, radius) = (rect(clip), float(attribute(clip, "rx")))
@@ -265,13 +265,17 @@ fn expect_all_in_view(count: Int, spells: [Spell]) {
 }
 
 test "no bird ever leaves the view, or goes behind a panel, and nor does the ring" {
-  expect_all_in_view(each(1, 2, 3, 19, 60, 400), veering)
+  expect_all_in_view(each(1, 2, 3, 19, 60, 400), veering, each(1, 100))
 }
 
 type Flock = Int where 1 <= it <= 150
 data Gust { minutes: u8, wind_from: u16, wind_speed: u8 }
 
-test "every bird is in view, however the wind turns" (count: Flock, gusts: [Gust; 3]) {
+test "every bird is in view, however the wind turns" (
+  count: Flock,
+  walkers: run.WalkerCount,
+  gusts: [Gust; 3],
+) {
   spells = gusts.map(gust => Spell {
     minutes: 2 + Int(gust.minutes % 10),
     wind_from: F64(gust.wind_from % 361),
@@ -280,6 +284,7 @@ test "every bird is in view, however the wind turns" (count: Flock, gusts: [Gust
   })
 
   expect_all_in_view(count, spells)
+  expect_all_in_view(count, spells, walkers)
 }
 
 const winter_night: Str = embed "../weather/winter-night.csv"
@@ -294,10 +299,11 @@ test "the ringed bird of 1,000 doesn't go behind a panel early in the sample nig
 }
 
 test "at every tick, each bar is as long as its bird's time on the edge and outside" {
-  picture = draw(recording.record(19, veering), 0, 1.0)
+  walkers = each(1, 100)
+  picture = draw(recording.record(19, veering, walkers), 0, 1.0)
   edge = List.filled_by(19, bird => animation(picture, "edge-{bird + 1}", "width"))
   outside = List.filled_by(19, bird => animation(picture, "outside-{bird + 1}", "width"))
-  finished = run.simulate(19, veering, now => {
+  finished = run.simulate(19, veering, walkers, now => {
     for index, bird in now.birds {
       expect edge[index].number_at(now.ticks) == F64(bird.tally.edge)
       expect outside[index].number_at(now.ticks) == F64(bird.tally.edge + bird.tally.walking)

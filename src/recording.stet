@@ -3,7 +3,7 @@
 import ./fairness
 import ./hex { Cell, Point }
 import ./huddle { BirdCount, Role }
-import ./run { Run }
+import ./run { Run, WalkerCount }
 import ./weather { Spell, ticks_per_minute }
 
 // Warmth is drawn in shades, from 0 at the warmest chill to `coldest_shade` at the coldest. The
@@ -52,8 +52,8 @@ fn note_birds(edit birds: List<History>, now: Run) {
   }
 }
 
-pub fn record(count: BirdCount, spells: [Spell]) -> Recording {
-  start = Run(count)
+pub fn record(count: BirdCount, spells: [Spell], walkers: WalkerCount = 1) -> Recording {
+  start = Run(count, walkers)
   still = fairness.if_nobody_moved(count, spells)
   var birds = List.filled(count, History {}), reach = Point { x: 0.0, y: 0.0 }
   var minutes: List<Minute> = [
@@ -61,7 +61,7 @@ pub fn record(count: BirdCount, spells: [Spell]) -> Recording {
   ]
   note_birds(edit birds, start)
 
-  finished = run.simulate(count, spells, now => {
+  finished = run.simulate(count, spells, walkers, now => {
     note_birds(edit birds, now)
     center = now.huddle.center()
     for cell in now.huddle.cells {

@@ -25,9 +25,10 @@ pub type Run {
   pub readonly birds: List<Bird>,
   pub readonly ticks: Size,
   pub readonly walkers: WalkerCount,  // how many birds may walk at once
+  pub readonly most_walking: Size,    // the most that have moved in one tick
 }
   claim @birds.size == @huddle.cells.size
-  claim @huddle.walks.size <= @walkers
+  claim @huddle.walks.size <= @most_walking <= @walkers
 
   // Each bird's inside, edge and walking ticks add up to the run.
   claim every bird in @birds {
@@ -68,12 +69,19 @@ pub fn kilojoules(watts: F64, ticks: Int) -> F64 {
 pub fn Run.new(count: BirdCount, walkers: WalkerCount = 1) -> Run {
   claim result.birds.size == count and result.ticks == 0 and result.walkers == walkers
 
-  Run { huddle: Huddle(count), birds: List.filled(count, Bird {}), ticks: 0, walkers }
+  Run {
+    huddle: Huddle(count),
+    birds: List.filled(count, Bird {}),
+    ticks: 0,
+    walkers,
+    most_walking: 0,
+  }
 }
 
 // A walker settles at the start of the tick after its last step, so each step is one walking tick.
 pub fn Run.tick(edit self, air: Air) {
   claim @ticks == old @ticks + 1 and @walkers == old @walkers
+  claim @most_walking == max(old @most_walking, @huddle.walks.size)
   claim is_one_step(old @huddle.cells, @huddle)
 
   // Each bird's tick is counted under what it really did.
@@ -141,6 +149,7 @@ pub fn Run.tick(edit self, air: Air) {
   }
 
   @ticks += 1
+  @most_walking = max(@most_walking, @huddle.walks.size)
 }
 
 // This is only here for its claim: in any weather, a walker stands in its new place after one tick

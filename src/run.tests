@@ -34,13 +34,16 @@ fn spells_of(gusts: [Gust]) -> List<Spell> {
 }
 
 fn expect_rules_to_hold(count: Int, walkers: Int, spells: [Spell]) {
-  var before = Huddle(count).cells, tallies = List.filled(count, Tally {})
+  var before = Huddle(count).cells, tallies = List.filled(count, Tally {}), most_moved = 0
   finished = simulate(count, spells, walkers, now => {
     cells = now.huddle.cells
     expect cells.size == count and Set.of(cells).size == count
 
     standing = cells.filter(cell => before.has(cell))
     expect standing.size >= count - walkers and is_one_piece(standing) and not has_holes(standing)
+
+    most_moved = max(most_moved, count - standing.size)
+    expect now.most_walking == most_moved
 
     for bird, cell in cells {
       if cell != before[bird] {
