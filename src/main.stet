@@ -8,15 +8,18 @@ import ./picture
 import ./recording
 import ./report
 import ./svg { TicksPerSecond }
+import ./walkers { Walkers }
 import ./weather { Spell }
 
 // Animates a huddle of penguins taking turns, and measures how evenly they share the cold.
 data Options {
   weather: cli.FileOrDash,  // CSV with the columns minutes, wind_from, wind_speed and temperature
-  birds: BirdCount,  // how many birds there are, from 1 to 10,000
-  out: cli.File?,  // save the SVG here, instead of printing it
-  table_file: cli.File?,  // save each bird's ticks and heat loss as CSV
-  follow: Int?,  // the bird to follow, from 1 to N, if not the first one that walks
+  birds: BirdCount,         // how many birds there are, from 1 to 10,000
+  // how many may walk at once: 1 (the default) to 100, or auto for one in 25 birds
+  walkers: Walkers?,
+  out: cli.File?,                // save the SVG here, instead of printing it
+  table_file: cli.File?,         // save each bird's ticks and heat loss as CSV
+  follow: Int?,                  // the bird to follow, from 1 to N, if not the first one that walks
   speed: TicksPerSecond = 12.0,  // ticks played in each second
 }
   where follow is none or (follow is some(bird) and 1 <= bird <= birds),
@@ -25,6 +28,7 @@ data Options {
 Options is cli.Cli {
   weather as "WEATHER",
   birds as "-n --birds N",
+  walkers as "--walkers K",
   out as "-o --out FILE",
   table_file as "--table FILE",
   follow as "--follow BIRD",
@@ -65,8 +69,9 @@ fn if_redirected(take stream: Path) -> Path? {
 
 fn execute(options: Options) {
   // Only input within the limits is simulated. The numbers are the README's, to check the types.
-  claim before recording.record(count, record) {
+  claim before recording.record(count, record, limit) {
     1 <= count <= 10_000
+      and 1 <= limit <= 100
       and record.sum(spell => spell.minutes) <= 44_640
       and every spell in record {
         0.0 <= spell.wind_speed <= 90.0 and -90.0 <= spell.temperature <= 60.0
@@ -85,7 +90,7 @@ fn execute(options: Options) {
   refuse_same_file(weather_file, table_path, "--table would overwrite the weather")
   refuse_same_file(picture_file, table_path, same_outputs)
 
-  recorded = recording.record(options.birds, spells)
+  recorded = recording.record(options.birds, spells, options.walkers?.limit(options.birds) else 1)
   followed = if options.follow is some(number) { number - 1 } else { recorded.first_to_walk() }
   write(out_path, picture.draw(recorded, followed, options.speed))
 

@@ -245,3 +245,151 @@ test "whichever call the disk fails, it exits with 3 or saves both outputs whole
     }
   })
 }
+
+// These records, and the tables that are expected for them, are the ticket's cases for --walkers.
+const five_minutes = "5,270,12,-30\n"
+const turning_gale = "15,285,20,-35\n2,0,0,-35\n15,100,9,-28\n"
+const easing_gale = "20,315,20,-33\n12,230,7,-29\n"
+
+// Returns the table's rows, without its header.
+fn table_for(options: Str, weather_rows: Str) -> Text {
+  expect run_command("- {options} -o picture --table ticks", input: header + weather_rows).exit_code
+    == 0
+  (read_file("ticks") else panic("it was saved")).lines()[1..].join("\n")
+}
+
+test "seven birds with one walker" with scenarios {
+  with_tool(() => {
+    expect table_for("--birds 7 --walkers 1", five_minutes) == """
+      1,16,14,0,0,26.2
+      2,0,26,4,1,60.2
+      3,0,30,0,0,53.4
+      4,0,25,5,1,58.1
+      5,0,30,0,0,37.2
+      6,0,25,5,1,64.9
+      7,0,30,0,0,46.1
+      """
+  })
+}
+
+test "seven birds with two walkers" with scenarios {
+  with_tool(() => {
+    expect table_for("--birds 7 --walkers 2", five_minutes) == """
+      1,16,13,1,1,35.9
+      2,0,26,4,1,56.5
+      3,0,27,3,1,57.2
+      4,0,23,7,2,62.0
+      5,0,30,0,0,41.2
+      6,0,25,5,1,62.2
+      7,0,25,5,1,49.9
+      """
+  })
+}
+
+test "of two birds, one has to stand while the other walks" with scenarios {
+  with_tool(() => {
+    expect table_for("--birds 2 --walkers 2", five_minutes) == """
+      1,0,21,9,3,91.3
+      2,0,19,11,4,90.2
+      """
+  })
+}
+
+test "there may be more walkers allowed than there are birds" with scenarios {
+  with_tool(() => {
+    expect table_for("--birds 19 --walkers 100", turning_gale) == """
+      1,35,118,39,5,267.6
+      2,23,116,53,7,301.2
+      3,48,106,38,5,235.8
+      4,30,120,42,5,277.9
+      5,58,89,45,5,252.7
+      6,32,105,55,7,309.0
+      7,24,131,37,5,278.7
+      8,9,151,32,4,315.6
+      9,0,147,45,6,320.5
+      10,21,129,42,5,279.4
+      11,36,98,58,7,278.9
+      12,43,108,41,5,250.0
+      13,9,137,46,6,312.0
+      14,16,128,48,6,303.5
+      15,18,125,49,7,301.7
+      16,41,95,56,6,281.3
+      17,28,120,44,5,293.7
+      18,9,130,53,6,344.6
+      19,43,105,44,5,274.0
+      """
+  })
+}
+
+test "auto gives 51 birds three walkers" with scenarios {
+  with_tool(() => {
+    expect table_for("--birds 51 --walkers auto", easing_gale) == """
+      1,120,63,9,1,131.2
+      2,115,71,6,1,155.3
+      3,108,77,7,1,150.0
+      4,92,90,10,1,192.4
+      5,170,22,0,0,89.6
+      6,126,54,12,1,128.1
+      7,171,21,0,0,90.2
+      8,89,80,23,2,218.5
+      9,51,127,14,1,230.9
+      10,103,89,0,0,134.8
+      11,65,120,7,1,190.7
+      12,192,0,0,0,80.1
+      13,157,35,0,0,111.9
+      14,32,137,23,2,261.5
+      15,68,99,25,2,218.4
+      16,48,121,23,3,253.2
+      17,178,14,0,0,83.3
+      18,106,75,11,1,163.0
+      19,192,0,0,0,80.1
+      20,44,136,12,1,228.7
+      21,50,118,24,2,243.0
+      22,123,55,14,1,183.6
+      23,71,93,28,2,216.3
+      24,60,118,14,1,206.2
+      25,96,76,20,2,180.4
+      26,42,141,9,1,222.0
+      27,192,0,0,0,80.1
+      28,0,176,16,2,279.4
+      29,166,26,0,0,87.8
+      30,13,166,13,1,205.4
+      31,124,68,0,0,114.4
+      32,138,41,13,1,157.5
+      33,41,139,12,1,209.3
+      34,46,132,14,1,211.5
+      35,93,99,0,0,118.1
+      36,0,179,13,2,318.7
+      37,161,31,0,0,105.1
+      38,41,143,8,1,239.0
+      39,86,93,13,1,181.5
+      40,53,130,9,1,209.5
+      41,92,92,8,1,180.4
+      42,145,47,0,0,115.1
+      43,1,178,13,1,265.6
+      44,147,32,13,1,143.1
+      45,130,54,8,1,174.0
+      46,46,132,14,2,222.1
+      47,124,61,7,1,178.9
+      48,11,158,23,3,305.8
+      49,0,164,28,2,277.6
+      50,112,69,11,2,189.8
+      51,130,62,0,0,123.9
+      """
+  })
+}
+
+test "--walkers is refused unless it's from 1 to 100 or auto, and the help says so" with scenarios {
+  wrong = each("0", "101", "-1", "2.5", "2.0", "1e1", "many", "Auto", "99999999999999999999")
+  with_tool(() => {
+    expect run_command("- --birds 37 --walkers {wrong}", input: header + five_minutes)
+      == refusal("--walkers must be a whole number from 1 to 100, or auto (see --help)")
+    expect run_command("--help").stdout.contains("--walkers K")
+  })
+}
+
+test "--walkers 1 draws the same picture as no option" with scenarios {
+  with_tool(() => {
+    expect run_command("gale -n 60 --walkers 1").stdout == run_command("gale -n 60").stdout
+  })
+}

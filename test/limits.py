@@ -11,14 +11,17 @@ from pathlib import Path
 
 HEADER = "minutes,wind_from,wind_speed,temperature\n"
 LARGEST_INT = 2**63 - 1
+MOST_BIRDS = ["--birds", "10000"]
+LONGEST = "44640,270,8,-24\n"
 CASES = [
-    (10_000, "44639,270,8,-24\n1,270,90.1,-24\n", "wind_speed: must be from 0 to 90 m/s, on line 3"),
-    (10_000, "44639,270,8,-24\n1,270,8,-90.1\n", "temperature: must be from -90 to 60 °C, on line 3"),
-    (10_000, "44640,270,8,-24\n1,270,8,-24\n", "44,640"),
-    (10_000, "1,270,8,-24\n" * 44_641, "44,640"),
-    (10_000, f"{LARGEST_INT},270,8,-24\n" * 2 + "3,270,8,-24\n", "44,640"),
-    (10_000, f"{LARGEST_INT + 1},270,8,-24\n", "minutes"),
-    *[(birds, "44640,270,8,-24\n", "--birds") for birds in [-1, 0, 10_001, LARGEST_INT, 10**30]],
+    (MOST_BIRDS, "44639,270,8,-24\n1,270,90.1,-24\n", "wind_speed: must be from 0 to 90 m/s, on line 3"),
+    (MOST_BIRDS, "44639,270,8,-24\n1,270,8,-90.1\n", "temperature: must be from -90 to 60 °C, on line 3"),
+    (MOST_BIRDS, "44640,270,8,-24\n1,270,8,-24\n", "44,640"),
+    (MOST_BIRDS, "1,270,8,-24\n" * 44_641, "44,640"),
+    (MOST_BIRDS, f"{LARGEST_INT},270,8,-24\n" * 2 + "3,270,8,-24\n", "44,640"),
+    (MOST_BIRDS, f"{LARGEST_INT + 1},270,8,-24\n", "minutes"),
+    *[(["--birds", str(birds)], LONGEST, "--birds") for birds in [-1, 0, 10_001, LARGEST_INT, 10**30]],
+    *[([*MOST_BIRDS, "--walkers", walkers], LONGEST, "--walkers") for walkers in ["0", "101", "", "1.5", b"\xff"]],
 ]
 OUTPUTS = [[], ["--out", "new", "--table", "old"], ["--out", "old", "--table", "new"]]
 
@@ -28,10 +31,10 @@ def files():
 
 
 Path("old").write_text("from an earlier run")
-for (birds, rows, complaint), outputs in itertools.product(CASES, OUTPUTS):
+for (options, rows, complaint), outputs in itertools.product(CASES, OUTPUTS):
     Path("weather").write_text(HEADER + rows)
     before = files()
-    command = [os.environ["PROGRAM"], "weather", "--birds", str(birds), *outputs]
+    command = [os.environ["PROGRAM"], "weather", *options, *outputs]
     result = subprocess.run(command, capture_output=True, encoding="utf-8", timeout=20)
     assert result.returncode == 2 and complaint in result.stderr and result.stdout == "", result
     assert files() == before, result
