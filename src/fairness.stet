@@ -41,3 +41,12 @@ pub fn if_nobody_moved(count: BirdCount, spells: [Spell]) -> List<F64> {
 
   by_minute
 }
+
+// The kilojoules that all the birds would lose in the whole record, had each kept its first place.
+pub fn heat_lost_if_nobody_moved(count: BirdCount, spells: [Spell]) -> F64 {
+  still = Huddle(count)
+  spells.sum(spell => {
+    air = Air(spell)
+    kilojoules(still.cells.sum(cell => air.heat_loss(still.standing, cell)), spell.ticks())
+  })
+}

@@ -36,6 +36,8 @@ test "the comparison agrees at every minute of a long record that's too mild to 
   })
 
   expect finished.birds.all(bird => bird.walks == 0)
+  expect (heat_lost_if_nobody_moved(19, spells) - finished.birds.sum(bird => bird.heat_lost)).abs()
+    < 1e-6
 }
 
 test "taking turns shares the cold more evenly than standing still" {

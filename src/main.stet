@@ -3,6 +3,7 @@
 import cli
 import io
 import system
+import ./fairness
 import ./huddle { BirdCount }
 import ./picture
 import ./recording
@@ -101,6 +102,10 @@ fn execute(options: Options) {
   }
 
   io.print_error(report.summary(recorded.finished, recorded.last_minute().evenness_if_still))
+  if options.walkers is not none {
+    still_heat_lost = fairness.heat_lost_if_nobody_moved(options.birds, spells)
+    io.print_error(report.cost_of_walking(recorded.finished, still_heat_lost))
+  }
 }
 
 // Prints the message on standard error, with any control characters escaped, and returns the code.

@@ -379,6 +379,28 @@ test "auto gives 51 birds three walkers" with scenarios {
   })
 }
 
+test "with --walkers, the summary says what walking costs" with scenarios {
+  (options, weather_rows, words) = each(
+    ("--birds 7 --walkers 1", five_minutes, "Heat lost in all: 110%"),
+    ("--birds 7 --walkers 2", five_minutes, "Most walking at once: 2 (limit 2)"),
+    ("--birds 2 --walkers 2", five_minutes, "Most walking at once: 1 (limit 2)"),
+    ("--birds 19 --walkers 100", turning_gale, "Most walking at once: 7 (limit 100)"),
+    ("--birds 51 --walkers auto", easing_gale, "Heat lost in all: 110%"),
+    ("--birds 2501 --walkers auto", "1,270,12,40\n", "Most walking at once: 0 (limit 100)"),
+  )
+  with_tool(() => {
+    result = run_command("- {options} -o picture", input: header + weather_rows)
+    expect result.exit_code == 0 and result.stdout == "" and result.stderr.contains(words)
+  })
+}
+
+test "if no heat is lost, that's 100% of the loss if nobody moved" with scenarios {
+  with_tool(() => {
+    expect run_command("- -n 7 --walkers 3", input: "{header}5,270,12,{each(38, 60)}\n").stderr
+      .ends_with("\nHeat lost in all: 100% of the loss if nobody moved\n")
+  })
+}
+
 test "--walkers is refused unless it's from 1 to 100 or auto, and the help says so" with scenarios {
   wrong = each("0", "101", "-1", "2.5", "2.0", "1e1", "many", "Auto", "99999999999999999999")
   with_tool(() => {
@@ -388,8 +410,12 @@ test "--walkers is refused unless it's from 1 to 100 or auto, and the help says 
   })
 }
 
-test "--walkers 1 draws the same picture as no option" with scenarios {
+test "--walkers 1 only adds two lines to the end of the summary" with scenarios {
   with_tool(() => {
-    expect run_command("gale -n 60 --walkers 1").stdout == run_command("gale -n 60").stdout
+    plain = run_command("- -n 7", input: header + five_minutes)
+    added =
+      "Most walking at once: 1 (limit 1)\nHeat lost in all: 110% of the loss if nobody moved\n"
+    expect run_command("- -n 7 --walkers 1", input: header + five_minutes)
+      == CommandResult { ..plain, stderr: plain.stderr + added }
   })
 }

@@ -27,3 +27,14 @@ pub fn summary(finished: Run, still_evenness: F64) -> Text {
     Evenness of heat lost: {percent(fairness.of_heat_lost(finished))} ({percent(still_evenness)} if nobody moved)
     """
 }
+
+// The lines that --walkers adds to the summary. If standing still loses no heat, nobody is ever
+// cold enough to walk, so none is lost in the run either.
+pub fn cost_of_walking(finished: Run, still_heat_lost: F64) -> Text {
+  heat_lost = finished.birds.sum(bird => bird.heat_lost)
+  share = if still_heat_lost == 0.0 { 1.0 } else { heat_lost / still_heat_lost }
+  """
+    Most walking at once: {finished.most_walking} (limit {finished.walkers})
+    Heat lost in all: {percent(share)} of the loss if nobody moved
+    """
+}

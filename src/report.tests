@@ -20,6 +20,14 @@ test "each figure of the summary is in its own place" {
     """
 }
 
+test "the cost of walking compares all the birds' heat" {
+  // The seven birds lose 432 + 6 * 792 = 5,184 kJ.
+  expect cost_of_walking(calm_run(), 4000.0) == """
+    Most walking at once: 0 (limit 1)
+    Heat lost in all: 130% of the loss if nobody moved
+    """
+}
+
 test "each figure of the table is in its own column" {
   expect csv_table(calm_run()).lines()[..3] == [
     "bird,inside_ticks,edge_ticks,walking_ticks,walks,heat_lost_kj",
