@@ -128,26 +128,19 @@ pub fn next_walk(huddle: Huddle, chills: [F64], air: Air) -> Walk? {
     if goes_first(bird, result?.bird, chills) { free_walk(huddle, bird, air) is none }
   }
 
-  var coldest: Walk? = none, worst_chill = comfortable_chill
+  if air.spell.is_calm() { return none }
+
+  // Planning is slow, so no bird plans until all those ahead of it have had their chance.
+  var cold = List<Size>()
   for bird, chill in chills {
-    invariant worst_chill >= comfortable_chill
-    invariant if coldest is some(walk) {
-      walk.bird < bird and identical(worst_chill, chills[walk.bird])
-    } else {
-      identical(worst_chill, comfortable_chill)
-    }
-
-    invariant every earlier in 0..bird {
-      if goes_first(earlier, coldest?.bird, chills) { free_walk(huddle, earlier, air) is none }
-    }
-
-    if chill > worst_chill and free_walk(huddle, bird, air) is some(walk) {
-      coldest = walk
-      worst_chill = chill
-    }
+    if chill > comfortable_chill and huddle.can_leave(bird) { cold.push(bird) }
   }
 
-  coldest
+  for bird in cold.sorted_by(bird => -chills[bird]) {
+    if free_walk(huddle, bird, air) is some(walk) { return walk }
+  }
+
+  none
 }
 
 // Whether a bird is colder than the one that's sent, or as cold with a lower number. If none is
