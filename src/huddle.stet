@@ -1,7 +1,10 @@
 // Where each bird is, and the only ways in which one can move. A bird is its position in `cells`.
 import ./cluster { Cluster }
 import ./hex { Cell, Point, touches }
-import ./procession { Walk, are_clear, can_finish }
+import ./procession {
+  Walk, are_clear, can_finish, clear_after_settling, clear_after_step, clear_alone, is_clear_step,
+  is_one_further,
+}
 import ./rim { is_on_rim, is_route }
 
 pub type BirdCount = Int where 1 <= it <= 10_000, "must be from 1 to 10,000"
@@ -39,6 +42,12 @@ pub type Huddle {
   claim every walk in @walks {
     every at in 1..walk.route.size { touches(walk.route[at - 1], walk.route[at]) }
   }
+
+  // No two birds aim for one place, and none aims for a cell in which a bird is standing.
+  claim every a in @walks {
+    every b in @walks { a.bird == b.bird or a.place() != b.place() }
+  }
+  claim every walk in @walks { not @standing.has(walk.place()) }
 
   // Nothing is in any walker's way, and each one is on the edge when it arrives.
   claim are_clear(@standing, @walks)
@@ -112,13 +121,29 @@ pub fn Huddle.without(self, bird: Size) -> Cluster {
 // Whether the birds that are really standing would stay connected if this walk began, and it could
 // be finished along with all those under way.
 pub fn Huddle.has_room_for(self, walk: Walk) -> Bool {
+  claim if @walks.is_empty() and @is_possible(walk) { result }
+
   start = walk.route[0]
-  @standing.has_one_arc(start) and can_finish(@standing.without(start), @walks + [walk])
+  prove if @walks.is_empty() {
+    every cell: Cell { @standing.has(cell) == @planned.has(cell) }
+  }
+
+  if not @standing.has_one_arc(start) { return false }
+
+  others = @standing.without(start)
+  walks = @walks + [walk]
+  prove if @walks.is_empty() and @is_possible(walk) { are_clear(others, walks) } by {
+    prove every cell: Cell { others.has(cell) == @without(walk.bird).has(cell) }
+    clear_alone(others, @without(walk.bird), walks)
+  }
+
+  can_finish(others, walks)
 }
 
 // Starts a walk. The bird stays where it is until `step` is called.
 pub fn Huddle.send(edit self, take walk: Walk) {
   proved require @is_possible(walk) and @has_room_for(walk)
+  proved require every other in @walks { not other.has_arrived() }
   claim @cells == old @cells and @walks == old @walks + [old walk]
 
   @planned = @without(walk.bird)
@@ -148,11 +173,6 @@ pub spec fn is_one_step(before: [Cell], after: Huddle) -> Bool {
   }
 }
 
-// The same bird is on the same route, and has one cell fewer to go.
-pub spec fn is_one_further(before: Walk, after: Walk) -> Bool {
-  after.bird == before.bird and after.route == before.route[1..]
-}
-
 pub spec fn Huddle.has_advanced(self, before: Walk) -> Bool {
   any walk in @walks { is_one_further(before, walk) }
 }
@@ -164,10 +184,36 @@ pub fn Huddle.step(edit self) {
   claim @walks.size == (old @walks).size
   claim every at, walk in @walks { is_one_further((old @walks)[at], walk) }
 
-  for edit walk in @walks {
-    _ = walk.route.remove(0)
-    @cells[walk.bird] = walk.route[0]
+  spec before = @walks
+  prove every walk in @walks { is_clear_step(@standing, @walks, walk, 1) }
+  prove every walk in @walks {
+    not @cells.has(walk.route[1]) and is_on_rim(walk.route[1], @standing)
   }
+
+  prove every a in @walks {
+    every b in @walks { a.bird == b.bird or a.route[1] != b.route[1] }
+  }
+
+  move_walkers(edit @cells, @walks)
+  for edit walk in @walks { _ = walk.route.remove(0) }
+
+  prove every at, walk in @walks { is_one_further(before[at], walk) }
+  proof clear_after_step(@standing, before, @walks)
+}
+
+fn move_walkers(edit cells: List<Cell>, walks: [Walk]) {
+  proved require every walk in walks { walk.bird < cells.size and walk.route.size > 1 }
+  proved require every a, first in walks {
+    every b, second in walks { a == b or first.bird != second.bird }
+  }
+
+  claim cells.size == (old cells).size
+  claim every walk in walks { cells[walk.bird] == walk.route[1] }
+  claim every bird, cell in cells {
+    cell == (old cells)[bird] or any walk in walks { walk.bird == bird }
+  }
+
+  for walk in walks { cells[walk.bird] = walk.route[1] }
 }
 
 // The walkers that have reached their new places stand there, in the order in which they set off.
@@ -175,9 +221,23 @@ pub fn Huddle.settle(edit self) {
   claim @cells == old @cells
   claim @walks == (old @walks).filter(walk => not walk.has_arrived())
 
-  while @walks.find_where(walk => walk.has_arrived()) is some(at) {
-    @standing.add(@walks.remove(at).place())
+  while @walks.find_where(walk => walk.has_arrived()) is some(first) {
+    decreases @walks.size
+    invariant @cells == old @cells
+    invariant @walks.filter(walk => not walk.has_arrived())
+      == (old @walks).filter(walk => not walk.has_arrived())
+
+    @settle_walker(first)
   }
+}
+
+fn Huddle.settle_walker(edit self, first: Size) {
+  proved require @walks.find_where(walk => walk.has_arrived()) == first
+  claim @cells == old @cells and @walks == (old @walks).without(first)
+  claim (old @standing).has_one_arc((old @walks)[first].place())
+
+  @standing.add(@walks.remove(first).place())
+  proof clear_after_settling(old @standing, old @walks, first, @standing, @walks)
 }
 
 // Returns the huddle as `settle` would leave it, for claims and tests.

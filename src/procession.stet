@@ -1,9 +1,12 @@
 // Looks ahead at the walks that are under way, to see whether they get in each other's way. Ticks
 // are counted from now, so the next step is taken in tick 1. Walks are listed in the order they
 // began.
+part proofs/procession
+
 import arrays
 import ./cluster { Cluster, is_one_arc }
 import ./hex { Cell, touches }
+import ./rim { is_route }
 
 // The route begins with the cell that the bird is in now, and ends with its new place.
 pub data Walk { bird: Size, route: List<Cell> } where route.size > 0
@@ -16,6 +19,11 @@ pub fn Walk.has_arrived(self) -> Bool { @route.size == 1 }
 fn Walk.stands_in(self, tick: Int) -> Bool { @route.size <= tick }
 
 fn Walk.cell_after(self, tick: Size) -> Cell { @route[min(tick, @route.size - 1)] }
+
+// The same bird is on the same route, and has one cell fewer to go.
+pub spec fn is_one_further(before: Walk, after: Walk) -> Bool {
+  after.bird == before.bird and after.route == before.route[1..]
+}
 
 // Where a walker is at the end of a tick.
 pub spec fn position(walk: Walk, tick: Int) -> Cell {

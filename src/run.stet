@@ -1,8 +1,8 @@
 // Takes a huddle through a record of weather, a tick at a time, and keeps each bird's account.
 import ./heat { Air }
 import ./hex { Cell, touches }
-import ./huddle { BirdCount, Huddle, Role, is_one_further, is_one_step }
-import ./procession { Walk }
+import ./huddle { BirdCount, Huddle, Role, is_one_step }
+import ./procession { Walk, is_one_further }
 import ./turns
 import ./weather { Spell, ticks_per_minute }
 

@@ -131,16 +131,48 @@ pub fn next_walk(huddle: Huddle, chills: [F64], air: Air) -> Walk? {
   if air.spell.is_calm() { return none }
 
   // Planning is slow, so no bird plans until all those ahead of it have had their chance.
-  var cold = List<Size>()
-  for bird, chill in chills {
-    if chill > comfortable_chill and huddle.can_leave(bird) { cold.push(bird) }
-  }
+  queue = coldest_first(huddle, chills)
+  for at, bird in queue {
+    invariant every earlier in 0..at { free_walk(huddle, queue[earlier], air) is none }
 
-  for bird in cold.sorted_by(bird => -chills[bird]) {
     if free_walk(huddle, bird, air) is some(walk) { return walk }
   }
 
   none
+}
+
+// Returns the cold birds that can leave. Those that are equally cold stay in order of their
+// numbers.
+fn coldest_first(huddle: Huddle, chills: [F64]) -> List<Size> {
+  proved require chills.size == huddle.cells.size
+  claim every bird in result { bird < chills.size and chills[bird] > 80.0 }
+  claim every bird in 0..chills.size {
+    if chills[bird] > 80.0 and huddle.can_leave(bird) { result.has(bird) }
+  }
+
+  claim every a, first in result {
+    every b, second in result {
+      if a <= b { not goes_first(second, first, chills) }
+    }
+  }
+
+  var cold = List<Size>()
+  for bird, chill in chills {
+    invariant every other in cold { other < bird and chills[other] > 80.0 }
+    invariant every other in 0..bird {
+      if chills[other] > 80.0 and huddle.can_leave(other) { cold.has(other) }
+    }
+
+    invariant every a, first in cold {
+      every b, second in cold {
+        if a < b { first < second }
+      }
+    }
+
+    if chill > comfortable_chill and huddle.can_leave(bird) { cold.push(bird) }
+  }
+
+  cold.sorted_by(bird => -chills[bird])
 }
 
 // Whether a bird is colder than the one that's sent, or as cold with a lower number. If none is
