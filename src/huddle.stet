@@ -124,16 +124,11 @@ pub fn Huddle.has_room_for(self, walk: Walk) -> Bool {
   claim if @walks.is_empty() and @is_possible(walk) { result }
 
   start = walk.route[0]
-  prove if @walks.is_empty() {
-    every cell: Cell { @standing.has(cell) == @planned.has(cell) }
-  }
-
   if not @standing.has_one_arc(start) { return false }
 
   others = @standing.without(start)
   walks = @walks + [walk]
   prove if @walks.is_empty() and @is_possible(walk) { are_clear(others, walks) } by {
-    prove every cell: Cell { others.has(cell) == @without(walk.bird).has(cell) }
     clear_alone(others, @without(walk.bird), walks)
   }
 
