@@ -2,7 +2,8 @@
 """Plays back what the built program, $PROGRAM, draws of the whole sample night.
 
 At every tick, a box around all the birds is inside the scene and clear of the panels. Birds are also
-at least four fifths as wide as they were when the panels lay over the scene.
+at least four fifths as wide as they were when the panels lay over the scene, if one walks at a
+time. No run takes over a minute, which is the most that 1,000 birds with `--walkers auto` may take.
 """
 import bisect
 import os
@@ -41,9 +42,9 @@ def track(group):
     return place, len(set(places)) > 1
 
 
-def check(birds, former_width):
-    command = [os.environ["PROGRAM"], NIGHT, "--birds", str(birds), "--speed", "1"]
-    picture = xml.fromstring(subprocess.run(command, capture_output=True, check=True).stdout)
+def check(birds, former_width=0, options=()):
+    command = [os.environ["PROGRAM"], NIGHT, "--birds", str(birds), "--speed", "1", *options]
+    picture = xml.fromstring(subprocess.run(command, capture_output=True, check=True, timeout=60).stdout)
     elements = {element.get("id"): element for element in picture.iter()}
     x, y, scale = numbers(elements["view"].get("transform"))
     assert picture.get("viewBox") == "0 0 1200 720" and 100 * scale >= 0.8 * former_width, birds
@@ -73,3 +74,6 @@ def check(birds, former_width):
 
 for birds, former_width in FORMER_WIDTHS.items():
     check(birds, former_width)
+
+check(37, options=["--walkers", "100"])
+check(1000, options=["--walkers", "auto"])

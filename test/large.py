@@ -1,7 +1,7 @@
 #!/usr/bin/env python3
 """Runs the built program, $PROGRAM, on the most birds and on the longest record.
 
-Given a number of birds and of hours, it runs just that.
+Given a number of birds and of hours, and any other options, it runs just that.
 """
 import csv
 import os
@@ -10,10 +10,10 @@ import sys
 import xml.etree.ElementTree as xml
 
 
-def check(birds, hours):
+def check(birds, hours, options=()):
     rows = [f"60,{(250 + 7 * hour) % 360},{5 + hour % 20},{-20 - hour % 18}\n" for hour in range(hours)]
     subprocess.run(
-        [os.environ["PROGRAM"], "-", "--birds", str(birds), "--out", "huddle.svg", "--table", "ticks.csv"],
+        [os.environ["PROGRAM"], "-", "--birds", str(birds), "--out", "huddle.svg", "--table", "ticks.csv", *options],
         input="minutes,wind_from,wind_speed,temperature\n" + "".join(rows),
         text=True,
         check=True,
@@ -34,7 +34,8 @@ def check(birds, hours):
 
 
 if len(sys.argv) > 1:
-    check(birds=int(sys.argv[1]), hours=int(sys.argv[2]))
+    check(birds=int(sys.argv[1]), hours=int(sys.argv[2]), options=sys.argv[3:])
 else:
     check(birds=10_000, hours=8)
     check(birds=100, hours=744)
+    check(birds=10_000, hours=1, options=["--walkers", "100"])
