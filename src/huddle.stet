@@ -121,6 +121,9 @@ pub fn Huddle.without(self, bird: Size) -> Cluster {
 // Whether the birds that are really standing would stay connected if this walk began, and it could
 // be finished along with all those under way.
 pub fn Huddle.has_room_for(self, walk: Walk) -> Bool {
+  claim result
+    == (@standing.has_one_arc(walk.route[0])
+      and are_clear(@standing.without(walk.route[0]), @walks + [walk]))
   claim if @walks.is_empty() and @is_possible(walk) { result }
 
   start = walk.route[0]
