@@ -80,6 +80,15 @@ test "the README's example prints what the README says" with scenarios {
   })
 }
 
+test "the README's run of 500 birds prints what the README says" with scenarios {
+  set_time_limit(120s)
+  with_tool(() => {
+    summary = run_command("- --birds 500 --walkers auto -o picture", input: winter_night).stderr
+    expect summary.contains("at once: 20 (limit 20)\nHeat lost in all: 116% of")
+    expect readme.contains("\n\n    {summary.lines().join("\n    ")}\n\n")
+  })
+}
+
 test "bad input is refused, and says why" with scenarios {
   with_tool(() => {
     expect run_command("x -n 7") == refusal("\"x\": no such file or folder")
