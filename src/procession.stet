@@ -3,7 +3,6 @@
 // began.
 part proofs/procession
 
-import arrays
 import ./cluster { Cluster, is_one_arc }
 import ./hex { Cell, touches }
 import ./rim { is_route }
@@ -89,6 +88,9 @@ pub fn can_finish(standing: Cluster, walks: [Walk]) -> Bool {
 }
 
 fn can_step(standing: Cluster, walks: [Walk], walk: Walk, tick: Size) -> Bool {
+  proved require 1 <= tick < walk.route.size
+  claim result == is_clear_step(standing, walks, walk, tick)
+
   cell = walk.route[tick]
   is_taken = standing.has(cell) or walks.any(other => {
     other.bird != walk.bird
@@ -102,12 +104,24 @@ fn can_step(standing: Cluster, walks: [Walk], walk: Walk, tick: Size) -> Bool {
 
 // Whether a walker would close off no hole, given the birds that will have settled before it.
 fn can_settle(standing: Cluster, walks: [Walk], at: Size) -> Bool {
-  is_one_arc(
-    arrays.map(walks[at].place().neighbors(), cell => is_filled(standing, walks, at, cell))
-  )
+  proved require at < walks.size
+  claim result == closes_no_hole(standing, walks, at)
+
+  ring = walks[at].place().neighbors()
+  is_one_arc([
+    is_filled(standing, walks, at, ring[0]),
+    is_filled(standing, walks, at, ring[1]),
+    is_filled(standing, walks, at, ring[2]),
+    is_filled(standing, walks, at, ring[3]),
+    is_filled(standing, walks, at, ring[4]),
+    is_filled(standing, walks, at, ring[5]),
+  ])
 }
 
 fn is_filled(standing: Cluster, walks: [Walk], at: Size, cell: Cell) -> Bool {
+  proved require at < walks.size
+  claim result == stands_first(standing, walks, at, cell)
+
   if standing.has(cell) { return true }
   for other, walk in walks {
     if walk.place() == cell and (walk.route.size, other) < (walks[at].route.size, at) {
