@@ -8,13 +8,15 @@ None.
 2. No two birds share a cell.
 3. A bird leaves only if the birds that are really standing remain connected, however many are walking.
 4. Once a bird sets off, nothing stops it or changes its route. It takes one step in every tick, until it arrives or the record ends. Each step goes into a cell that was empty when the tick began, beside a bird that's standing in that tick.
-5. Each bird's inside, edge and walking ticks add up to the full run, and each tick is counted under what the bird did.
+5. Each bird's inside, edge and walking ticks add up to the full run, and each tick is counted under what the bird did. With `--in-minutes`, its three times in the table still add up to the full run.
 6. The bird that's sent is the coldest free one, and its new place is warmer than the one it leaves, in the huddle as it will be once every walker has settled.
 7. The picture, the summary and the table show what happened: they agree with the run.
 8. Input beyond a limit in README.md is refused with exit 2, before anything is simulated. Nothing is printed on standard output, and no file is made or changed.
 9. Every bird is in view for the whole run. No panel hides one, and the scene's border cuts none off. Only the trail may be cut off, and not the ring or its number.
 10. No more than K birds walk at once, where K is from `--walkers`.
 11. Without `--walkers`, K is 1, and the summary has no lines about the cost of walking. Having the option changes no output of such a run, and doesn't slow it.
+12. With `--in-minutes`, each time in the table is less than a minute away from the time that the bird really spent that way. So a time of no ticks is 0.
+13. `--in-minutes` changes only the table's header and its three times. Without `--table` it's refused, as in rule 8.
 
 ## Other rules that a user would notice
 - Fairness isn't forced. Birds only seek warmth, and the program reports what comes of it.
@@ -34,6 +36,7 @@ None.
 - The grid can pull the huddle to one side of the wind: by about 20 degrees for 60 birds, and 40 for three.
 - A cell that can't be read as a number, such as `west` or `1e999`, is refused with its column and line, but not its range. So are `minutes` of 2^63 or more.
 - A column that's needed is refused if it's given twice.
+- Rounding each time to its nearest minute would break rule 5. So a bird's times are rounded down, and the minutes left over go to those that lost the most. Of times that lost the same, the one further left in the table goes up.
 - The same input always gives the same output.
 - On the sample night, 1,000 birds with `--walkers auto` take a minute at most.
 - The scene keeps one scale for the whole run, which fits the huddle at its widest. On the sample night with one walker, birds are at least four fifths of the widths that test/in_view.py lists.
