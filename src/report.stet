@@ -1,14 +1,31 @@
 // The results in words and as a table. Birds are numbered from 1 wherever a person sees them.
+import decimal
 import ./fairness
-import ./run { Run }
+import ./run { Run, Tally }
+import ./weather { ticks_per_minute }
+
+pub type TimeUnit = ticks | minutes
 
 pub fn percent(share: F64) -> Text { "{(share * 100.0).to_fixed(0)}%" }
 
-pub fn csv_table(finished: Run) -> Text {
-  var lines = "bird,inside_ticks,edge_ticks,walking_ticks,walks,heat_lost_kj\n"
+// Rounds a bird's three times together. If each went to its nearest minute, they might not add up
+// to the run.
+fn whole_minutes(tally: Tally) -> (Int, Int, Int) {
+  ticks = [tally.inside, tally.edge, tally.walking]
+  minutes = decimal.split_by_weights(ticks.sum() / ticks_per_minute, ticks)
+    else panic("a run lasts at least a minute")
+  (minutes[0], minutes[1], minutes[2])
+}
+
+pub fn csv_table(finished: Run, unit: TimeUnit = :ticks) -> Text {
+  var lines = "bird,inside_{unit.name},edge_{unit.name},walking_{unit.name},walks,heat_lost_kj\n"
   for index, bird in finished.birds {
-    lines.add("{index + 1},{bird.tally.inside},{bird.tally.edge},{bird.tally.walking},")
-    lines.add("{bird.walks},{bird.heat_lost.to_fixed(1)}\n")
+    (inside, edge, walking) = match unit {
+      :ticks => (bird.tally.inside, bird.tally.edge, bird.tally.walking)
+      :minutes => whole_minutes(bird.tally)
+    }
+
+    lines.add("{index + 1},{inside},{edge},{walking},{bird.walks},{bird.heat_lost.to_fixed(1)}\n")
   }
 
   lines

@@ -36,4 +36,43 @@ test "each figure of the table is in its own column" {
   ]
 }
 
+test "the table can be in minutes" {
+  expect csv_table(calm_run(), :minutes).lines()[..3] == [
+    "bird,inside_minutes,edge_minutes,walking_minutes,walks,heat_lost_kj",
+    "1,200,0,0,0,432.0",
+    "2,0,200,0,0,792.0",
+  ]
+}
+
+fn minutes_for(inside: Size, edge: Size, walking: Size) -> (Int, Int, Int) {
+  whole_minutes(Tally { inside, edge, walking })
+}
+
+test minutes_for {
+  17, 398, 53   => (3, 66, 9)
+  0, 267_840, 0 => (0, 44_640, 0)
+
+  // To the nearest minute, each of these would come to a minute too many or too few.
+  3, 5, 4       => (0, 1, 1)
+  0, 3, 3       => (0, 1, 0)
+  3, 0, 3       => (1, 0, 0)
+  2, 2, 2       => (1, 0, 0)
+  4, 4, 4       => (1, 1, 0)
+}
+
+test "a bird's minutes add up to the run, and no others that do are nearer" {
+  length = each(1..=4)
+  for inside in 0..=length * 6 {
+    for edge in 0..=length * 6 - inside {
+      walking = length * 6 - inside - edge
+      (a, b, c) = minutes_for(inside, edge, walking)
+      errors = [a * 6 - inside, b * 6 - edge, c * 6 - walking]
+      expect a + b + c == length and errors.all(error => error.abs() < 6)
+
+      // Moving a minute from one time to another would help only if they were this far apart.
+      expect errors.all(over => errors.all(under => over - under <= 6))
+    }
+  }
+}
+
 expect [0.0, 0.004, 0.126, 0.996, 1.0].map(percent) == ["0%", "0%", "13%", "100%", "100%"]
