@@ -20,11 +20,13 @@ data Options {
   walkers: Walkers?,
   out: cli.File?,                // save the SVG here, instead of printing it
   table_file: cli.File?,         // save each bird's ticks and heat loss as CSV
+  in_minutes: Bool,              // with --table, give its times in whole minutes instead of ticks
   follow: Int?,                  // the bird to follow, from 1 to N, if not the first one that walks
   speed: TicksPerSecond = 12.0,  // ticks played in each second
 }
   where follow is none or (follow is some(bird) and 1 <= bird <= birds),
-    "--follow must be from 1 to the number of birds"
+    "--follow must be from 1 to the number of birds",
+    table_file is not none or not in_minutes, "--in-minutes needs --table"
 
 Options is cli.Cli {
   weather as "WEATHER",
@@ -98,7 +100,8 @@ fn execute(options: Options) {
   if table_path is some(path) {
     // Two names for a new file can only be told to be the same once it exists.
     refuse_same_file(picture_file, path, same_outputs)
-    write(path, report.csv_table(recorded.finished))
+    unit: report.TimeUnit = if options.in_minutes { :minutes } else { :ticks }
+    write(path, report.csv_table(recorded.finished, unit))
   }
 
   io.print_error(report.summary(recorded.finished, recorded.last_minute().evenness_if_still))

@@ -428,3 +428,118 @@ test "--walkers 1 only adds two lines to the end of the summary" with scenarios 
       == CommandResult { ..plain, stderr: plain.stderr + added }
   })
 }
+
+// The next five tests are the ticket's tables for --in-minutes.
+test "in a calm, each bird spends all its minutes in one way" with scenarios {
+  with_tool(() => {
+    expect table_for("-n 7 --in-minutes", "90,0,0,-20\n") == """
+      1,90,0,0,0,187.9
+      2,0,90,0,0,344.5
+      3,0,90,0,0,344.5
+      4,0,90,0,0,344.5
+      5,0,90,0,0,344.5
+      6,0,90,0,0,344.5
+      7,0,90,0,0,344.5
+      """
+  })
+}
+
+test "three birds' times are rounded to whole minutes" with scenarios {
+  with_tool(() => {
+    expect table_for("-n 3 --in-minutes", "20,270,15,-25\n") == """
+      1,0,14,6,9,311.6
+      2,0,14,6,10,311.6
+      3,0,14,6,9,308.2
+      """
+  })
+}
+
+test "eight birds' table, in ticks and in minutes" with scenarios {
+  with_tool(() => {
+    rising_gale = "40,270,14,-25\n38,300,22,-33\n"
+    expect table_for("-n 8", rising_gale) == """
+      1,17,398,53,12,843.5
+      2,0,404,64,11,907.6
+      3,0,408,60,10,890.8
+      4,0,414,54,12,867.1
+      5,4,403,61,11,904.4
+      6,0,410,58,13,851.1
+      7,0,419,49,11,841.1
+      8,0,414,54,13,880.0
+      """
+
+    expect table_for("-n 8 --in-minutes", rising_gale) == """
+      1,3,66,9,12,843.5
+      2,0,67,11,11,907.6
+      3,0,68,10,10,890.8
+      4,0,69,9,12,867.1
+      5,1,67,10,11,904.4
+      6,0,68,10,13,851.1
+      7,0,70,8,11,841.1
+      8,0,69,9,13,880.0
+      """
+  })
+}
+
+test "the table can be in minutes with several walkers" with scenarios {
+  with_tool(() => {
+    expect table_for("-n 9 --walkers 3 --in-minutes", "40,240,16,-25\n") == """
+      1,3,27,10,13,425.7
+      2,0,30,10,12,433.2
+      3,0,28,12,14,453.4
+      4,0,29,11,12,434.9
+      5,0,31,9,15,447.0
+      6,0,28,12,13,454.7
+      7,0,32,8,14,450.9
+      8,0,30,10,12,439.9
+      9,0,27,13,15,483.3
+      """
+  })
+}
+
+test "31 days of minutes are written as plain digits" with scenarios {
+  with_tool(() => {
+    expect table_for("-n 1 --in-minutes", "44640,0,0,-10\n") == "1,0,44640,0,0,205701.1"
+  })
+}
+
+test "--in-minutes changes only the table's header and times, which add up to the run"
+    with scenarios {
+  command = "gale {each("-n 19", "-n 19 --walkers 4")} --table"
+  with_tool(() => {
+    plain = run_command("{command} ticks")
+    expect plain.exit_code == 0 and run_command("{command} minutes --in-minutes") == plain
+
+    tick_rows = (read_file("ticks") else panic("it was saved")).lines()
+    minute_rows = (read_file("minutes") else panic("it was saved")).lines()
+    expect minute_rows[0] == "bird,inside_minutes,edge_minutes,walking_minutes,walks,heat_lost_kj"
+    expect minute_rows.size == 20
+    for bird in 1..=19 {
+      before = tick_rows[bird].split(',').list()
+      after = minute_rows[bird].split(',').list()
+      expect after[0] == before[0] and after[4..] == before[4..]
+
+      ticks = before[1..4].filter_map(cell => cell.to_int())
+      minutes = after[1..4].filter_map(cell => cell.to_int())
+      expect minutes.sum() == 60
+      for at, time in minutes { expect (time * 6 - ticks[at]).abs() < 6 }
+    }
+  })
+}
+
+test "--in-minutes is refused without --table, and the help says so" with scenarios {
+  with_tool(() => {
+    write_file("old", "from an earlier run")
+    expect run_command("gale -n 7 --in-minutes{each("", " -o old", " -o new")}")
+      == refusal("--in-minutes needs --table (see --help)")
+    expect read_file("old") == "from an earlier run" and read_file("new") is none
+    expect run_command("--help").stdout.contains("--in-minutes    with --table")
+  })
+}
+
+test "--in-minutes takes no value" with scenarios {
+  with_tool(() => {
+    result = run_command("gale -n 7 --table minutes --in-minutes{each("=true", "=", " true")}")
+    expect result.exit_code == 2 and result.stdout == "" and read_file("minutes") is none
+  })
+}
