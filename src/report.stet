@@ -8,9 +8,22 @@ pub type TimeUnit = ticks | minutes
 
 pub fn percent(share: F64) -> Text { "{(share * 100.0).to_fixed(0)}%" }
 
+spec fn is_within_a_minute(minutes: Int, ticks: Int) -> Bool { -6 < 6 * minutes - ticks < 6 }
+
 // Rounds a bird's three times together. If each went to its nearest minute, they might not add up
 // to the run.
 fn whole_minutes(tally: Tally) -> (Int, Int, Int) {
+  require tally.inside + tally.outside() > 0
+  require (tally.inside + tally.outside()) % ticks_per_minute == 0
+  claim never panics
+
+  claim is_within_a_minute(result.0, tally.inside)
+  claim is_within_a_minute(result.1, tally.edge)
+  claim is_within_a_minute(result.2, tally.walking)
+
+  // No bird seems to have had a longer or a shorter night than the others.
+  claim 6 * (result.0 + result.1 + result.2) == tally.inside + tally.edge + tally.walking
+
   ticks = [tally.inside, tally.edge, tally.walking]
   minutes = decimal.split_by_weights(ticks.sum() / ticks_per_minute, ticks)
     else panic("a run lasts at least a minute")
