@@ -20,10 +20,26 @@ Evenness is one minus the Gini coefficient, so 100% means equal shares. Time out
 | `--walkers K` | How many birds may walk at once, from 1 to 100, even if there are fewer birds. `auto` is one for every 25 birds, rounded up, and 100 at most. By default it's 1. |
 | `-o`, `--out FILE` | Where to save the SVG. Without it, the SVG is printed. |
 | `--table FILE` | Saves each bird's inside, edge and walking ticks, walks and heat lost, as CSV. |
+| `--in-minutes` | Gives the table's three times in whole minutes instead of ticks. It's refused without `--table`. |
 | `--follow BIRD` | The bird to follow, from 1 to N. By default it's the first one that walks. |
 | `--speed TICKS` | Ticks played in each second. At the default of 12, an hour takes 30 seconds. |
 
 It exits with 2 for a wrong option or bad weather data, and with 3 if an output can't be written.
+
+## The table in minutes
+For visitors, `--in-minutes` gives the table's times in whole minutes. A minute is six ticks. The picture and the summary stay the same.
+
+    tmp/main weather/winter-night.csv --birds 37 --out huddle.svg --table minutes.csv --in-minutes
+
+The table begins:
+
+    bird,inside_minutes,edge_minutes,walking_minutes,walks,heat_lost_kj
+    1,188,279,13,8,2831.9
+    2,236,234,10,7,2540.2
+    3,206,260,14,8,2672.1
+    4,45,419,16,11,3902.5
+
+Each time is less than a minute away from the real one, and each bird's three times add up to the whole run, which here is 480 minutes. To keep that so, a time isn't always rounded to its nearest minute. Bird 2 spent 235, 234 and 10 minutes, and 20 seconds more of each, so one of them has to go up.
 
 ## Several walkers
 With one walker at a time, most birds of a big huddle never get a turn, and 500 share the sample night's cold only 81% evenly. With `--walkers`, a procession goes down the flanks:
@@ -80,6 +96,7 @@ Proved, for any number of birds or walkers and any weather within the limits. A 
 - In a tick, only walkers move, each to a cell beside it that was empty when the tick began, and is on the edge of the standing birds.
 - Every walker takes the next step of its route in every tick, whatever the weather or the other birds do. So it arrives, unless the record ends first.
 - Each bird's inside, edge and walking ticks add up to the full run. A tick counts as walking just when the bird moved, and as inside just when it stood with standing birds on all six sides.
+- When a bird's three times in a run of whole minutes are rounded for `--in-minutes`, they still add up to the run, and each is less than a minute away from its ticks. So a time of no ticks is 0.
 - When fewer than K are walking, the coldest free bird sets off if its chill is over 80 W, and no other does. Of equally cold birds, it's the lowest number. This goes by the birds' own chills, each of which follows the heat loss in its bird's cell.
 - A bird only sets off in a wind, for a place that's downwind and warmer than the one it leaves. No place downwind that it could walk to and settle in is warmer still, and if it can leave and there's a warmer one, it has a plan. All of this is in the huddle as it will be once every walker has settled.
 - A bird with a plan is free just when it can leave the standing birds, and its walk and all those under way could be finished. When nobody is walking, it's always free.
@@ -90,7 +107,7 @@ Where the proofs stop:
 - "Warmer" and "downwind" are by the model's estimates as the bird sets off. The estimates themselves are only tested.
 - A bird may only leave or settle where its neighbors form one unbroken arc. That this keeps the others connected is proved. That it holds back no bird on the edge that could safely leave, and closes off no hole, is only tested.
 - That a route is a shortest one, and that the nearest of equally warm places is taken, are only tested, against a plain search. Who gives way is also tested against playing the walks out a tick at a time.
-- The proofs are about the run. Everything that's printed or drawn from it is only tested.
+- The proofs are about the run and the rounding of its times. Everything that's printed or drawn from them is only tested. So are which of a bird's times go up, and that `--in-minutes` changes nothing else.
 
 Checked at run time: each bird's starting cell is empty and touches the birds placed before it.
 

@@ -80,6 +80,15 @@ test "the README's example prints what the README says" with scenarios {
   })
 }
 
+test "the README's table in minutes begins as the README says" with scenarios {
+  with_tool(() => {
+    expect run_command("- --birds 37 --table minutes --in-minutes", input: winter_night).exit_code
+      == 0
+    rows = (read_file("minutes") else panic("it was saved")).lines()
+    expect readme.contains("\n\n    {rows[..5].join("\n    ")}\n\n")
+  })
+}
+
 test "the README's run of 500 birds prints what the README says" with scenarios {
   set_time_limit(120s)
   with_tool(() => {
