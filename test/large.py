@@ -28,9 +28,15 @@ def check(birds, hours, options=()):
     assert len(places) == birds
 
     for row in table:
-        outside = int(row["edge_ticks"]) + int(row["walking_ticks"])
-        assert int(row["inside_ticks"]) + outside == hours * 360
-        assert int(elements[f"outside-{row['bird']}"].get("width")) == outside
+        drawn_outside = int(elements[f"outside-{row['bird']}"].get("width"))
+        if "--in-minutes" in options:
+            outside = int(row["edge_minutes"]) + int(row["walking_minutes"])
+            assert int(row["inside_minutes"]) + outside == hours * 60
+            assert abs(drawn_outside - outside * 6) < 6
+        else:
+            outside = int(row["edge_ticks"]) + int(row["walking_ticks"])
+            assert int(row["inside_ticks"]) + outside == hours * 360
+            assert drawn_outside == outside
 
 
 if len(sys.argv) > 1:
@@ -39,3 +45,5 @@ else:
     check(birds=10_000, hours=8)
     check(birds=100, hours=744)
     check(birds=10_000, hours=1, options=["--walkers", "100"])
+    check(birds=10_000, hours=1, options=["--in-minutes"])
+    check(birds=37, hours=744, options=["--in-minutes"])
