@@ -88,27 +88,37 @@ In each tick, the walkers that have arrived settle. Then, if fewer than K are wa
 Fairness isn't forced. Birds only seek warmth, and the program reports what comes of it, so a run can come out uneven. In a steady wind, a bird can be outside all night, and in a very light wind the turns can stop altogether. At most one bird sets off in a tick, and at most K walk at once, so a big huddle needs a long record before everyone has had a turn.
 
 ## What's proved and what's tested
-Proved, for any number of birds or walkers and any weather within the limits. A run never loops forever, but the proofs don't rule out a crash, such as running out of memory.
+These are proved, for any number of birds or walkers and any weather within the limits. K is the number from `--walkers`.
+
+The run:
 - No run is started with a number of birds or walkers, a total of minutes, a wind speed or a temperature that's beyond its limit.
+- A run never loops forever. It may still be slow, or crash, as by running out of memory.
+- `auto` is one walker for every 25 birds, rounded up, and 100 at most.
+
+How birds move:
 - The number of birds never changes, and no two share a cell.
 - The standing birds are always connected, so a bird leaves only if the others remain so.
 - No more than K birds walk at once, and at most one sets off in a tick. No two aim for one place.
-- In a tick, only walkers move, each to a cell beside it that was empty when the tick began, and is on the edge of the standing birds.
+- Only walkers move. Each step is to a neighboring cell that was empty when the tick began, and is beside a standing bird.
 - Every walker takes the next step of its route in every tick, whatever the weather or the other birds do. So it arrives, unless the record ends first.
-- Each bird's inside, edge and walking ticks add up to the full run. A tick counts as walking just when the bird moved, and as inside just when it stood with standing birds on all six sides.
-- When a bird's three times in a run of whole minutes are rounded for `--in-minutes`, they still add up to the run, and each is less than a minute away from its ticks. So a time of no ticks is 0.
-- When fewer than K are walking, the coldest free bird sets off if its chill is over 80 W, and no other does. Of equally cold birds, it's the lowest number. This goes by the birds' own chills, each of which follows the heat loss in its bird's cell.
-- A bird only sets off in a wind, for a place that's downwind and warmer than the one it leaves. No place downwind that it could walk to and settle in is warmer still, and if it can leave and there's a warmer one, it has a plan. All of this is in the huddle as it will be once every walker has settled.
-- A bird with a plan is free just when it can leave the standing birds, and its walk and all those under way could be finished. When nobody is walking, it's always free.
-- `auto` is one walker for every 25 birds, rounded up, and 100 at most.
+
+Whose turn it is:
+- In a wind, a bird that may leave plans to walk to the warmest place downwind that it can reach and settle in, if that's warmer than its own. Otherwise it has no plan, and stays. It judges all this by the huddle as it will be once every walker has settled.
+- A bird with a plan is *free* if it may leave the birds that are standing now, and its walk and all those under way could be finished. Otherwise it gives way. It never has to when nobody is walking.
+- A bird's *chill* is the heat that it has been losing lately, in the cells where it really was. When fewer than K are walking, the free bird with the worst chill sets off if that's over 80 W, and no other does. In a tie, the lowest number goes.
+
+Each bird's times:
+- Its inside, edge and walking ticks add up to the full run. A tick counts as walking just when the bird moved, and as inside just when it stood with standing birds on all six sides.
+- Rounded for `--in-minutes`, its three times still add up to the run, and each is less than a minute from the real one. So a time of no ticks is 0.
 
 Where the proofs stop:
-- The limits are proved of the values that were read. That input within them is accepted, and that a refusal exits with 2, says why and writes nothing, are only tested.
-- "Warmer" and "downwind" are by the model's estimates as the bird sets off. The estimates themselves are only tested.
-- A bird may only leave or settle where its neighbors form one unbroken arc. That this keeps the others connected is proved. That it holds back no bird on the edge that could safely leave, and closes off no hole, is only tested.
-- That a route is a shortest one, and that the nearest of equally warm places is taken, are only tested, against a plain search. Who gives way is also tested against playing the walks out a tick at a time.
-- The proofs are about the run and the rounding of its times. Everything that's printed or drawn from them is only tested. So are which of a bird's times go up, and that `--in-minutes` changes nothing else.
+- **Input.** The limits are proved of the values that were read. Reading the weather and the options is only tested. So is that input within the limits is accepted, that the run gets the birds and the K that were asked for, and that each spell's weather is used in its turn.
+- **Heat.** "Chill", "warmer" and "downwind" go by the model's estimates, which are only tested. A place is judged as the bird sets off, so it may not be warmer when the bird arrives.
+- **Where a bird may leave or settle.** It may do so only where its neighbors form one unbroken arc. That this keeps the others connected is proved. That it closes off no hole, and rules out no bird on the edge and no place that would be safe, is only tested. So the proofs alone don't show that anyone ever walks, or that the huddle creeps downwind.
+- **Routes.** That a route is a shortest one, and that the nearest of equally warm places is taken, are only tested, against a plain search.
+- **Output.** All that's printed or drawn is only tested, including the table's rows, which of a bird's times is rounded up, and that `--in-minutes` changes nothing else. So are the counts of walks and heat lost, the heat lost if nobody moved, the measures of evenness, and which bird is followed.
+- **Files and exit codes.** The exit codes are only tested. So is that input beyond a limit is refused with a reason and writes nothing, and that an output never replaces the weather or the other output.
 
 Checked at run time: each bird's starting cell is empty and touches the birds placed before it.
 
-Also only tested: reading the weather and the options, that the run gets the K that was asked for, that each spell's weather is used in its turn, the counts of walks and heat lost, the heat lost if nobody moved, the measures of evenness, that the huddle creeps downwind, which bird is followed, that an output never replaces the weather or the other output, and the exit codes. The tests compare each figure of the summary and the table with the run. They play the SVG back, and compare its birds, tints, trail, strip and bars with the run at every tick, and its lines of evenness and its map at every minute. They also check at every tick that each bird is inside the scene's border and clear of the panels. They read the SVG's text, and don't use a browser.
+The tests compare each figure of the summary and the table with the run, and check who gives way by playing the walks out a tick at a time. They play the SVG back, and compare its birds, tints, trail, strip and bars with the run at every tick, and its lines of evenness and its map at every minute. They also check at every tick that each bird is inside the scene's border and clear of the panels. They read the SVG's text, and don't use a browser.
