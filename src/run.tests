@@ -188,3 +188,12 @@ test "each tick has the weather of its own spell, however long the record is" {
 
   expect finished.ticks == airs.size
 }
+
+test "in a west wind, 500 birds with 20 walkers keep at least 390 inside at every tick" {
+  set_time_limit(120s)
+
+  // A night and a day of this wind are the start of these three days.
+  _ = simulate(500, steady(4320, 270.0, 12.0, -35.0), 20, now => {
+    expect List.filled_by(500, bird => now.huddle.role(bird)).count(role => role == :inside) >= 390
+  })
+}
