@@ -1,10 +1,18 @@
 // Plays walks out a tick at a time, in the slow and obvious way, for tests to compare the real code
 // with.
 import ./hex { Cell }
+import ./huddle { Huddle }
 import ./plain_grid { has_holes, neighbor_count }
 import ./procession { Walk }
 
 pub type Mishap = cell_not_empty | two_enter_one_cell | off_the_edge | hole_closed
+
+// Where each bird will be once every walker has settled.
+pub fn planned_cells(huddle: Huddle) -> List<Cell> {
+  var cells = huddle.cells
+  for walk in huddle.walks { cells[walk.bird] = walk.route[walk.route.size - 1] }
+  cells
+}
 
 // Returns the first thing that would go wrong if nobody else set off.
 pub fn first_mishap(take standing: List<Cell>, take walks: List<Walk>) -> Mishap? {

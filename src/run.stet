@@ -106,6 +106,12 @@ pub fn Run.tick(edit self, air: Air) {
       and is_one_further(best, walk)
   }
 
+  // While any bird is walking, none sets off that has four or more neighbors in the huddle as it
+  // will be.
+  claim if not settled.walks.is_empty() and @huddle.walks.get(settled.walks.size) is some(walk) {
+    settled.cells[walk.bird].neighbors().count(side => settled.planned.has(side)) < 4
+  }
+
   // If one more could walk, no free bird was passed over, going by the chills that the birds really
   // had.
   claim if settled.walks.size < @walkers {

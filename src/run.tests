@@ -1,4 +1,5 @@
 import ./plain_grid { are_adjacent, cluster_of, has_holes, is_one_piece, neighbor_count }
+import ./plain_walks { planned_cells }
 
 type Few = Int where 1 <= it <= 24
 type FewWalkers = Int where 1 <= it <= 8
@@ -61,6 +62,22 @@ fn expect_rules_to_hold(count: Int, walkers: Int, spells: [Spell]) {
   })
 
   expect finished.birds.map(bird => bird.tally) == tallies
+}
+
+test "while any bird is walking, none sets off that will have four or more neighbors" (
+  count: Few,
+  walkers: FewWalkers,
+  gusts: [Gust; 3],
+) {
+  var before = Huddle(count + 12)
+  _ = simulate(count + 12, spells_of(gusts), walkers + 1, now => {
+    under_way = before.walks.filter(walk => walk.route.size > 1)
+    if not under_way.is_empty() and now.huddle.walks.get(under_way.size) is some(walk) {
+      expect neighbor_count(planned_cells(before), before.cells[walk.bird]) < 4
+    }
+
+    before = now.huddle
+  })
 }
 
 test "the huddle creeps downwind, stays compact, and gives everyone a turn" {

@@ -1,6 +1,6 @@
 import random
 import ./plain_grid { cluster_of, has_holes, is_one_piece, neighbor_count, steps_around }
-import ./plain_walks { Mishap, first_mishap }
+import ./plain_walks { Mishap, first_mishap, planned_cells }
 import ./run
 import ./weather { Spell }
 
@@ -50,13 +50,6 @@ test "of equally cold birds, the lowest number goes" {
 const rounding_error = 1e-9
 
 data Choice { loss: F64, steps: Int }
-
-// Where each bird will be once every walker has settled.
-fn planned_cells(huddle: Huddle) -> List<Cell> {
-  var cells = huddle.cells
-  for walk in huddle.walks { cells[walk.bird] = walk.route[walk.route.size - 1] }
-  cells
-}
 
 // The lowest heat loss that a bird could get by moving, and the fewest steps that get it, found by
 // trying every cell nearby.
