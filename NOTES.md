@@ -17,12 +17,13 @@ None.
 11. Without `--walkers`, K is 1, and the summary has no lines about the cost of walking. Having the option changes no output of such a run, and doesn't slow it.
 12. With `--in-minutes`, each time in the table is less than a minute away from the time that the bird really spent that way. So a time of no ticks is 0.
 13. `--in-minutes` changes only the table's header and its three times. Without `--table` it's refused, as in rule 8.
+14. While any bird is walking, no bird sets off that has four or more neighbors in the huddle as it will be once every walker has settled. A walker that settled at the start of this tick isn't walking.
 
 ## Other rules that a user would notice
 - Fairness isn't forced. Birds only seek warmth, and the program reports what comes of it.
 - In each tick, walkers that have arrived settle, in the order in which they set off. Then at most one bird sets off, if fewer than K are walking. Then every walker steps, the new one too.
 - A bird plans in the huddle as it will be once every walker has settled. It has a plan if, in that huddle, it's on the edge, the others stay connected without it, and it can reach a warmer place downwind. So no two birds aim for one place.
-- A bird with a plan is free unless it has to give way. It gives way just when the birds really standing would come apart, or when its walk or one under way couldn't be finished if nobody else set off. A walk can't be finished if a step would break rule 4, if two walkers would enter one cell, or if it would close off a hole.
+- A bird with a plan is free unless it has to give way. It gives way just when rule 14 says so, when the birds really standing would come apart, or when its walk or one under way couldn't be finished if nobody else set off. A walk can't be finished if a step would break rule 4, if two walkers would enter one cell, or if it would close off a hole.
 - A bird that gives way tries no other place or route in that tick, and the next coldest is considered.
 - Heat loss, tints and the counts of ticks go by where birds really are, and not by their plans.
 - The heat model is an illustration with plausible shapes, and isn't fitted to measurements of real penguins.
@@ -39,6 +40,7 @@ None.
 - Rounding each time to its nearest minute would break rule 5. So a bird's times are rounded down, and the minutes left over go to those that lost the most. Of times that lost the same, the one further left in the table goes up.
 - The same input always gives the same output.
 - On the sample night, 1,000 birds with `--walkers auto` take a minute at most.
+- For 500 birds with `--walkers auto`, three days of `4320,270,12,-35` take at most twice as long as with `wind_from` 0.
 - The scene keeps one scale for the whole run, which fits the huddle at its widest. On the sample night with one walker, birds are at least four fifths of the widths that test/in_view.py lists.
 - Tints use a fixed scale, from orange at 40 W to blue at 200 W. The last frame is held for four seconds.
 - An output that would overwrite the weather or the other output is refused, even if the shell redirected it. But `> FILE` empties that file before the program starts.

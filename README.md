@@ -48,14 +48,16 @@ With one walker at a time, most birds of a big huddle never get a turn, and 500 
 
 Whenever the option is given, even as 1, the summary ends with two more lines:
 
-    500 birds, 2,880 ticks, 1,279 walks
-    Time outside: from 6% to 70% of the run
-    Evenness of time outside: 71%
-    Evenness of heat lost: 91% (80% if nobody moved)
+    500 birds, 2,880 ticks, 1,339 walks
+    Time outside: from 5% to 59% of the run
+    Evenness of time outside: 73%
+    Evenness of heat lost: 92% (80% if nobody moved)
     Most walking at once: 20 (limit 20)
-    Heat lost in all: 116% of the loss if nobody moved
+    Heat lost in all: 113% of the loss if nobody moved
 
 The first is the most birds that moved in any one tick, and the second compares all the birds' heat. More walkers cost heat, since every walker feels the wind and shelters nobody. Thousands of birds still need more than one night: after the sample night with `auto`, some of 3,000 have never been outside, and the cold is shared less evenly than if nobody had moved.
+
+While any bird is walking, those with four or more neighbors stay where they are, which keeps the huddle together. Through three days of the row `4320,270,12,-35`, at least 390 of 500 birds are always inside. But some steady winds still draw a huddle out into a long band. With `--birds 500 --walkers auto`, the row `1440,3,12,-25` ends in one that's about 85 cells long, so look at a picture before you show it.
 
 ## The weather
 It's a CSV file, or `-` for standard input, with a row for each spell of weather. Other columns are ignored.
@@ -76,14 +78,14 @@ That's whole minutes, the degrees clockwise from north that the wind comes from,
 | `wind_speed` | from 0 to 90 m/s |
 | `temperature` | from -90 to 60 °C |
 
-Both ends are allowed. Anything beyond them is refused with exit 2 before the run starts, so nothing is printed on standard output, and no file is made or changed. A large run can still be slow, and prints nothing until it's done: 31 days take seconds for 37 birds, and minutes for 10,000. More walkers take longer, and make a larger picture. With `--walkers auto`, the sample night takes about 12 seconds for 1,000 birds, and a minute for 10,000. At that rate, 31 days of 10,000 birds would take over an hour, and make a picture of some 700 MB.
+Both ends are allowed. Anything beyond them is refused with exit 2 before the run starts, so nothing is printed on standard output, and no file is made or changed. A large run can still be slow, and prints nothing until it's done: 31 days take seconds for 37 birds, and minutes for 10,000. More walkers take longer, and make a larger picture. With `--walkers auto`, the sample night takes about 2 seconds for 1,000 birds, and 20 for 10,000. At that rate, 31 days of 10,000 birds would take half an hour, and make a picture of some 700 MB.
 
 That refuses the 999.9, 99.9 or -99.9 that a station writes for a missing wind speed or temperature. No reading is guessed, and no row is skipped. But a marker inside a column's range, such as a temperature of -9.9 or a `wind_from` of 99.9, can't be told from a reading, so it's believed.
 
 ## The model
 A tick is ten seconds, and a walking bird crosses one cell in each. Every standing bird shelters the cells behind it. A bird's heat loss grows with the cold, its open sides and the wind that reaches it, and how cold it feels follows that loss with a lag. The model is an illustration, so don't quote its kilojoules as measurements.
 
-In each tick, the walkers that have arrived settle. Then, if fewer than K are walking, the coldest free bird sets off around the edge for the warmest place downwind. Then every walker takes a step. A bird plans its walk in the huddle as it will be once every walker has settled. It gives way, and stays for that tick, if leaving would split the standing birds, or if its walk or one under way couldn't be finished. That is, if a walker would step into a cell that wasn't empty as the tick began or that another enters, would step away from the standing birds, or would close off a hole.
+In each tick, the walkers that have arrived settle. Then, if fewer than K are walking, the coldest free bird sets off around the edge for the warmest place downwind. Then every walker takes a step. A bird plans its walk in the huddle as it will be once every walker has settled. It gives way, and stays for that tick, if another bird is walking and it has four or more neighbors in that huddle. It also does if leaving would split the standing birds, or if its walk or one under way couldn't be finished. That is, if a walker would step into a cell that wasn't empty as the tick began or that another enters, would step away from the standing birds, or would close off a hole.
 
 Fairness isn't forced. Birds only seek warmth, and the program reports what comes of it, so a run can come out uneven. In a steady wind, a bird can be outside all night, and in a very light wind the turns can stop altogether. At most one bird sets off in a tick, and at most K walk at once, so a big huddle needs a long record before everyone has had a turn.
 
@@ -104,7 +106,8 @@ How birds move:
 
 Whose turn it is:
 - In a wind, a bird that may leave plans to walk to the warmest place downwind that it can reach and settle in, if that's warmer than its own. Otherwise it has no plan, and stays. It judges all this by the huddle as it will be once every walker has settled.
-- A bird with a plan is *free* if it may leave the birds that are standing now, and its walk and all those under way could be finished. Otherwise it gives way. It never has to when nobody is walking.
+- While any bird is walking, none sets off that has four or more neighbors in the huddle as it will be.
+- Any other bird with a plan is *free* if it may leave the birds that are standing now, and its walk and all those under way could be finished. Otherwise it gives way. It never has to when nobody is walking.
 - A bird's *chill* is the heat that it has been losing lately, in the cells where it really was. When fewer than K are walking, the free bird with the worst chill sets off if that's over 80 W, and no other does. In a tie, the lowest number goes.
 
 Each bird's times:
@@ -115,6 +118,7 @@ Where the proofs stop:
 - **Input.** The limits are proved of the values that were read. Reading the weather and the options is only tested. So is that input within the limits is accepted, that the run gets the birds and the K that were asked for, and that each spell's weather is used in its turn.
 - **Heat.** "Chill", "warmer" and "downwind" go by the model's estimates, which are only tested. A place is judged as the bird sets off, so it may not be warmer when the bird arrives.
 - **Where a bird may leave or settle.** It may do so only where its neighbors form one unbroken arc. That this keeps the others connected is proved. That it closes off no hole, and rules out no bird on the edge and no place that would be safe, is only tested. So the proofs alone don't show that anyone ever walks, or that the huddle creeps downwind.
+- **Shape and speed.** That the huddle stays compact, and how long a run takes, are only tested, and only in some weather.
 - **Routes.** That a route is a shortest one, and that the nearest of equally warm places is taken, are only tested, against a plain search.
 - **Output.** All that's printed or drawn is only tested, including the table's rows, which of a bird's times is rounded up, and that `--in-minutes` changes nothing else. So are the counts of walks and heat lost, the heat lost if nobody moved, the measures of evenness, and which bird is followed.
 - **Files and exit codes.** The exit codes are only tested. So is that input beyond a limit is refused with a reason and writes nothing, and that an output never replaces the weather or the other output.

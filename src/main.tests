@@ -93,7 +93,7 @@ test "the README's run of 500 birds prints what the README says" with scenarios 
   set_time_limit(120s)
   with_tool(() => {
     summary = run_command("- --birds 500 --walkers auto -o picture", input: winter_night).stderr
-    expect summary.contains("at once: 20 (limit 20)\nHeat lost in all: 116% of")
+    expect summary.contains("at once: 20 (limit 20)\nHeat lost in all: 113% of")
     expect readme.contains("\n\n    {summary.lines().join("\n    ")}\n\n")
   })
 }
@@ -316,26 +316,57 @@ test "of two birds, one has to stand while the other walks" with scenarios {
 test "there may be more walkers allowed than there are birds" with scenarios {
   with_tool(() => {
     expect table_for("--birds 19 --walkers 100", turning_gale) == """
-      1,35,118,39,5,267.6
-      2,23,116,53,7,301.2
-      3,48,106,38,5,235.8
-      4,30,120,42,5,277.9
-      5,58,89,45,5,252.7
-      6,32,105,55,7,309.0
-      7,24,131,37,5,278.7
-      8,9,151,32,4,315.6
-      9,0,147,45,6,320.5
-      10,21,129,42,5,279.4
-      11,36,98,58,7,278.9
-      12,43,108,41,5,250.0
-      13,9,137,46,6,312.0
-      14,16,128,48,6,303.5
-      15,18,125,49,7,301.7
-      16,41,95,56,6,281.3
-      17,28,120,44,5,293.7
-      18,9,130,53,6,344.6
-      19,43,105,44,5,274.0
+      1,40,119,33,4,250.2
+      2,28,112,52,6,279.0
+      3,46,114,32,4,231.9
+      4,24,131,37,4,286.9
+      5,63,94,35,4,229.8
+      6,32,107,53,6,307.0
+      7,32,125,35,4,269.6
+      8,14,146,32,4,306.1
+      9,14,135,43,5,306.8
+      10,26,133,33,4,257.2
+      11,34,101,57,6,279.6
+      12,38,119,35,4,252.4
+      13,14,136,42,6,296.8
+      14,14,135,43,5,310.8
+      15,24,123,45,6,299.6
+      16,32,107,53,6,285.6
+      17,26,129,37,5,282.5
+      18,14,135,43,5,324.1
+      19,48,109,35,4,245.6
       """
+  })
+}
+
+test "sixteen birds with four walkers, of whom those with four neighbors give way" with scenarios {
+  with_tool(() => {
+    expect table_for("--birds 16 --walkers 4", "15,270,12,-35\n5,180,8,-30\n") == """
+      1,43,56,21,3,144.3
+      2,30,72,18,3,183.3
+      3,31,64,25,4,193.8
+      4,38,61,21,3,152.0
+      5,22,78,20,3,170.5
+      6,5,75,40,5,212.5
+      7,15,86,19,3,164.5
+      8,4,98,18,3,183.4
+      9,12,83,25,4,189.6
+      10,15,82,23,3,165.2
+      11,4,88,28,5,209.9
+      12,22,78,20,3,166.5
+      13,22,82,16,4,170.9
+      14,8,85,27,4,196.8
+      15,0,94,26,4,191.0
+      16,7,84,29,4,192.0
+      """
+  })
+}
+
+test "a night of west wind gives 500 birds 1,455 walks" with scenarios {
+  set_time_limit(120s)
+  with_tool(() => {
+    result = run_command("- -n 500 --walkers auto -o picture", input: "{header}480,270,12,-35\n")
+    expect result.exit_code == 0 and result.stdout == "" and result.stderr.contains("1,455 walks")
   })
 }
 

@@ -96,20 +96,31 @@ fn warmer_place(rim: Rim, air: Air) -> Cell? {
   warmest
 }
 
+// While any bird is walking, one with four or more neighbors in the planned huddle gives way. It
+// would leave a notch, and a procession of such birds would deepen those until the huddle
+// unraveled.
+fn holds_huddle_together(huddle: Huddle, bird: Size) -> Bool {
+  not huddle.walks.is_empty()
+    and huddle.cells[bird].neighbors().count(side => huddle.planned.has(side)) >= 4
+}
+
 // Returns a bird's planned walk, or none if it isn't free. A bird that has to give way tries no
 // other place or route.
 pub fn free_walk(huddle: Huddle, bird: Size, air: Air) -> Walk? {
   proved require bird < huddle.cells.size
   claim result
-    == if best_walk(huddle, bird, air) is some(walk) and huddle.has_room_for(walk) {
-      walk
-    } else {
-      none
-    }
+    == if best_walk(huddle, bird, air) is some(walk)
+        and not holds_huddle_together(huddle, bird)
+        and huddle.has_room_for(walk) {
+          walk
+        } else {
+          none
+        }
 
   // A bird only gives way to walkers.
   claim if huddle.walks.is_empty() { result == best_walk(huddle, bird, air) }
 
+  if holds_huddle_together(huddle, bird) { return none }
   walk = try best_walk(huddle, bird, air)
   if huddle.has_room_for(walk) { walk } else { none }
 }

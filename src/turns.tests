@@ -144,7 +144,8 @@ test "a steady wind along a line of the grid makes ties, and rounding doesn't se
 
 type Verdict = free | would_split | blocked(Mishap)
 
-// Whether a bird may set off, found by playing out its plan along with the walks under way.
+// Whether there's room for a bird to set off, found by playing out its plan along with the walks
+// under way.
 fn plain_verdict(huddle: Huddle, plan: Walk) -> Verdict {
   walks = huddle.walks + [plan]
   standing = huddle.cells.filter(cell => not walks.any(walk => walk.route[0] == cell))
@@ -165,6 +166,10 @@ test "with several walkers, birds plan, give way and set off as a plain search s
       coldest_free = List
         .filled_by(count, bird => bird)
         .filter(bird => chills[bird] > 80.0)
+        .filter(bird => {
+          settled.walks.is_empty()
+            or neighbor_count(planned_cells(settled), settled.cells[bird]) < 4
+        })
         .sorted_by(bird => (-chills[bird], bird))
         .filter_map(bird => best_walk(settled, bird, air))
         .first_where(plan => plain_verdict(settled, plan) == :free)
@@ -178,7 +183,7 @@ test "with several walkers, birds plan, give way and set off as a plain search s
 }
 
 // These birds walk to any place at all, as holes are hardly ever at stake in a round huddle.
-test "in a ragged huddle, a bird gives way for each of the reasons, and for no other" {
+test "in a ragged huddle, a walk lacks room for each of the reasons, and for no other" {
   var rng = random.new(each(1, 2, 3)), huddle = Huddle(19), seen = Set<Verdict>()
   for _ in 0..1000 {
     huddle.settle()
