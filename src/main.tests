@@ -112,6 +112,39 @@ test "bad input is refused, and says why" with scenarios {
   })
 }
 
+const header_with_notes = "minutes,wind_from,wind_speed,temperature,notes\n"
+
+test "ditto marks are refused, since they'd quote the row between them" with scenarios {
+  rows = "60,270,12,-35,snow\n60,270,12,-35,\"\n60,280,14,-36,\"\n60,270,12,-35,clear\n"
+  with_tool(() => {
+    expect run_command("- --birds 7", input: header_with_notes + rows)
+      == refusal("in the weather, a cell has a line break in it, on line 3")
+  })
+}
+
+test "a cell may be quoted within one line" with scenarios {
+  rows = "10,270,8,-35,\"snow, 2\"\" deep\"\n10,90,12,-30,\"\"\"\"\n"
+  with_tool(() => {
+    result = run_command("- -n 12 -o picture --table ticks", input: header_with_notes + rows)
+    expect result.exit_code == 0 and read_file("ticks") == """
+      bird,inside_ticks,edge_ticks,walking_ticks,walks,heat_lost_kj
+      1,40,80,0,0,119.6
+      2,0,102,18,3,180.1
+      3,0,120,0,0,135.8
+      4,0,106,14,2,185.6
+      5,50,70,0,0,84.7
+      6,0,107,13,3,193.3
+      7,0,109,11,2,177.8
+      8,0,111,9,2,209.9
+      9,39,74,7,1,139.7
+      10,0,120,0,0,146.6
+      11,6,96,18,4,207.5
+      12,0,103,17,3,190.9
+
+      """
+  })
+}
+
 const wind_range = "wind_speed: must be from 0 to 90 m/s"
 const temperature_range = "temperature: must be from -90 to 60 °C"
 
