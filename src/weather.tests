@@ -39,6 +39,55 @@ test "no other columns change what's read, whatever their names, cells and order
     == [Spell { minutes: 60, wind_from: 270.0, wind_speed: 12.0, temperature: -31.5 }]
 }
 
+test "a record that's accepted has a spell for each line, whatever is typed in its notes" {
+  notes = ["", "snow", "\"", "\"\"", "\"snow", "2\"", "\"a,\"\"b\"", "\" \"\"", ","]
+  ending = each("\n", "\r\n", "\r")
+  var rng = random.new(1), accepted = 0
+  for _ in 0..2000 {
+    minutes = List.filled_by(1 + rng.below(4), at => at + 1)
+    var text = "before,{header.trim()},after\n"
+    for length in minutes {
+      (before, after) = (notes[rng.below(notes.size)], notes[rng.below(notes.size)])
+      text.add("{before},{length},270,12,-35,{after}{if length == 1 { ending } else { "\n" }}")
+    }
+
+    spells = parse(text) catch _ { continue }
+    expect spells.map(spell => spell.minutes) == minutes
+    accepted += 1
+  }
+
+  expect accepted > 0 or ending == "\r"
+}
+
+test "a line break in any cell is refused, with the line where the first such cell begins" (
+  seed: u64,
+) {
+  var rng = random.new(seed), text = each("", "\u{feff}"), first_line: Int? = none
+  ending = each("\n", "\r\n")
+  for row in 0..4 {
+    text.add(ending.repeat(rng.below(2)))
+    line = text.count("\n") + 1
+    var cells = List<Text>()
+    for cell in (if row == 0 { "a,{header.trim()},b" } else { "a,60,270,12,-35,b" }).split(',') {
+      if rng.below(16) == 0 {
+        cells.push("\"{cell}{["\n", "\r\n", "\r", "\n\n"][rng.below(4)]}\"")
+        first_line = first_line else line
+      } else {
+        cells.push(if rng.below(2) == 0 { "\"{cell}\"" } else { "{cell}" })
+      }
+    }
+
+    text.add(cells.join(",") + ending)
+  }
+
+  expect complaint(text)
+    == if first_line is some(line) {
+      "a cell has a line break in it, on line {line}"
+    } else {
+      "accepted"
+    }
+}
+
 test "a column that's needed can't be given twice, since either could be the one that's meant" {
   name = each("minutes", "wind_from", "wind_speed", "temperature")
   start = each("", "\u{feff}", "\n")
