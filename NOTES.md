@@ -18,6 +18,7 @@ None.
 12. With `--in-minutes`, each time in the table is less than a minute away from the time that the bird really spent that way. So a time of no ticks is 0.
 13. `--in-minutes` changes only the table's header and its three times. Without `--table` it's refused, as in rule 8.
 14. While any bird is walking, no bird sets off that has four or more neighbors in the huddle as it will be once every walker has settled. A walker that settled at the start of this tick isn't walking.
+15. A row of weather is one line, and none is skipped. A cell with a line break in it is refused, as in rule 8, with the line where the first such cell begins.
 
 ## Other rules that a user would notice
 - Fairness isn't forced. Birds only seek warmth, and the program reports what comes of it.
@@ -36,6 +37,7 @@ None.
 - Heat loss is rounded to a microwatt, so places that mirror each other across the wind are equally warm.
 - The grid can pull the huddle to one side of the wind: by about 20 degrees for 60 birds, and 40 for three.
 - A cell that can't be read as a number, such as `west` or `1e999`, is refused with its column and line, but not its range. So are `minutes` of 2^63 or more.
+- In a quoted cell, a carriage return by itself counts as a line break.
 - A column that's needed is refused if it's given twice.
 - Rounding each time to its nearest minute would break rule 5. So a bird's times are rounded down, and the minutes left over go to those that lost the most. Of times that lost the same, the one further left in the table goes up.
 - The same input always gives the same output.

@@ -68,17 +68,20 @@ It's a CSV file, or `-` for standard input, with a row for each spell of weather
 
 That's whole minutes, the degrees clockwise from north that the wind comes from, meters a second, and °C.
 
+A row is one line. A cell may be quoted, but one with a line break in it is refused, in any column or the header, and the message gives the line where the first such cell begins. That rules out a note of two lines, and a bare `"` as a ditto mark.
+
 ## Limits
 | | |
 |-|-|
 | `--birds` | from 1 to 10,000 |
 | `--walkers` | a whole number from 1 to 100, or `auto` |
+| a row of weather | one line, with no line break in any cell |
 | `minutes` | at least 1 in each row, and at most 44,640 in all, which is 31 days |
 | `wind_from` | from 0 to 360 degrees |
 | `wind_speed` | from 0 to 90 m/s |
 | `temperature` | from -90 to 60 °C |
 
-Both ends are allowed. Anything beyond them is refused with exit 2 before the run starts, so nothing is printed on standard output, and no file is made or changed. A large run can still be slow, and prints nothing until it's done: 31 days take seconds for 37 birds, and minutes for 10,000. More walkers take longer, and make a larger picture. With `--walkers auto`, the sample night takes about 2 seconds for 1,000 birds, and 20 for 10,000. At that rate, 31 days of 10,000 birds would take half an hour, and make a picture of some 700 MB.
+Both ends of a range are allowed. Anything beyond them is refused with exit 2 before the run starts, so nothing is printed on standard output, and no file is made or changed. A large run can still be slow, and prints nothing until it's done: 31 days take seconds for 37 birds, and minutes for 10,000. More walkers take longer, and make a larger picture. With `--walkers auto`, the sample night takes about 2 seconds for 1,000 birds, and 20 for 10,000. At that rate, 31 days of 10,000 birds would take half an hour, and make a picture of some 700 MB.
 
 That refuses the 999.9, 99.9 or -99.9 that a station writes for a missing wind speed or temperature. No reading is guessed, and no row is skipped. But a marker inside a column's range, such as a temperature of -9.9 or a `wind_from` of 99.9, can't be told from a reading, so it's believed.
 

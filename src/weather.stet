@@ -38,6 +38,27 @@ RepeatedColumn is Shown {
   fn text(self) -> Text { "two columns are called {@name}" }
 }
 
+pub data LineBreak { line: Int }
+
+LineBreak is Shown {
+  fn text(self) -> Text { "a cell has a line break in it, on line {@line}" }
+}
+
+// A row is one line. CSV lets a quoted cell run on, but then two ditto marks would hide the rows
+// between them. Any other fault in the CSV is left for the decoder to report.
+fn refuse_line_breaks(text: Str) {
+  var rows = csv.line_reader(',')
+  rows.max_row_bytes = text.size
+  for line in text.lines() {
+    if rows.is_mid_row() { fail LineBreak { line: rows.line } }
+    match rows.add_line(line) {
+      :row => if rows.row.any(cell => cell.has('\r')) { fail LineBreak { line: rows.line } }
+      :need_input => {}
+      :invalid(_) => return
+    }
+  }
+}
+
 // Other columns may share a name, since they're ignored.
 fn refuse_repeated_columns(text: Str) {
   var header = csv.reader(text, ',')
@@ -50,6 +71,7 @@ fn refuse_repeated_columns(text: Str) {
 pub fn parse(text: Str) -> List<Spell> {
   claim if succeeds { result.sum(spell => spell.minutes) <= 44_640 }
 
+  refuse_line_breaks(text)
   refuse_repeated_columns(text)
   options = csv.Options {
     header_rules: csv.HeaderRules { duplicate_names: :first },

@@ -25,9 +25,7 @@ test "no other columns change what's read, whatever their names, cells and order
     ("wind_speed", "12"),
     ("temperature", "-31.5"),
   ]
-  others = [
-    "", " ", "flag", " flag", "7", "Temperature", "wind_speed_max", "°C", "\"a,\"\"b\"\"\n\"",
-  ]
+  others = ["", " ", "flag", " flag", "7", "Temperature", "wind_speed_max", "°C", "\"a,\"\"b\"\"\""]
   for _ in 0..rng.below(8) {
     columns.push((others[rng.below(others.size)], others[rng.below(others.size)]))
   }
@@ -86,6 +84,18 @@ test "a line break in any cell is refused, with the line where the first such ce
     } else {
       "accepted"
     }
+}
+
+test "a stray quote is refused with its own line, whatever comes after it" {
+  later = each("", "\n", "\n\n", "\n5,0,0,0,clear\n", "\n5,0,0,0,\"clear\"\n", "\n5,0,0,0,2\"\n")
+  stray = each("\"", "\"snow", "2\" deep", "\"snow\"y")
+  expect complaint("{header.trim()},notes\n5,0,0,0,snow\n5,0,0,0,{stray}{later}").contains("line 3")
+}
+
+test "a line break is found after a line of any length" {
+  long_row = "5,0,0,0,\"{"snow ".repeat(300_000)}\"\n"
+  expect complaint("{header.trim()},notes\n{long_row}5,0,0,0,\"two\nlines\"\n")
+    == "a cell has a line break in it, on line 3"
 }
 
 test "a column that's needed can't be given twice, since either could be the one that's meant" {

@@ -19,6 +19,7 @@ CASES = [
     (MOST_BIRDS, "44640,270,8,-24\n1,270,8,-24\n", "44,640"),
     (MOST_BIRDS, "1,270,8,-24\n" * 44_641, "44,640"),
     (MOST_BIRDS, f"{LARGEST_INT},270,8,-24\n" * 2 + "3,270,8,-24\n", "44,640"),
+    (MOST_BIRDS, '44639,270,8,-24\n1,270,8,"-24\n"\n', "a cell has a line break in it, on line 3"),
     (MOST_BIRDS, f"{LARGEST_INT + 1},270,8,-24\n", "minutes"),
     *[(["--birds", str(birds)], LONGEST, "--birds") for birds in [-1, 0, 10_001, LARGEST_INT, 10**30]],
     *[([*MOST_BIRDS, "--walkers", walkers], LONGEST, "--walkers") for walkers in ["0", "101", "", "1.5", b"\xff"]],
