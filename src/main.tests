@@ -270,6 +270,20 @@ test "an output that can't be saved is reported" with scenarios {
   })
 }
 
+test "a mistyped folder for the table is reported before the picture is printed or saved"
+    with scenarios {
+  with_tool(() => {
+    write_file("old", "from an earlier run")
+    expect run_command("gale -n 7{each("", " -o old", " -o new")} --table nope/ticks.csv")
+      == CommandResult {
+        exit_code: 3,
+        stderr: "huddle: \"nope/ticks.csv\": no such file or folder\n",
+      }
+
+    expect read_file("old") == "from an earlier run" and read_file("new") is none
+  })
+}
+
 test "an output in a folder that can't be entered isn't blamed on the input" with scenarios {
   with_tool(() => {
     write_file("private/other", "")
