@@ -19,6 +19,7 @@ None.
 13. `--in-minutes` changes only the table's header and its three times. Without `--table` it's refused, as in rule 8.
 14. While any bird is walking, no bird sets off that has four or more neighbors in the huddle as it will be once every walker has settled. A walker that settled at the start of this tick isn't walking.
 15. A row of weather is one line, and none is skipped. A cell with a line break in it is refused, as in rule 8, with the line where the first such cell begins.
+16. An output that's a folder, or whose folder doesn't exist, is refused with exit 3 and its path, before anything is simulated. Nothing is printed on standard output, and no file is made or changed. Wrong options and bad weather come first.
 
 ## Other rules that a user would notice
 - Fairness isn't forced. Birds only seek warmth, and the program reports what comes of it.

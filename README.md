@@ -24,7 +24,7 @@ Evenness is one minus the Gini coefficient, so 100% means equal shares. Time out
 | `--follow BIRD` | The bird to follow, from 1 to N. By default it's the first one that walks. |
 | `--speed TICKS` | Ticks played in each second. At the default of 12, an hour takes 30 seconds. |
 
-It exits with 2 for a wrong option or bad weather data, and with 3 if an output can't be written.
+It exits with 2 for a wrong option or bad weather data, and with 3 if an output can't be written. If an output's folder doesn't exist, or the output is itself a folder, it says so before the run, prints nothing on standard output, and makes or changes no file. Other failures, such as a full disk, may only show once the run is over.
 
 ## The table in minutes
 For visitors, `--in-minutes` gives the table's times in whole minutes. A minute is six ticks. The picture and the summary stay the same.
@@ -97,6 +97,7 @@ These are proved, for any number of birds or walkers and any weather within the 
 
 The run:
 - No run is started with a number of birds or walkers, a total of minutes, a wind speed or a temperature that's beyond its limit.
+- No run is started until the weather has been read and the outputs have been checked. That check changes no file, and the picture and the table are only printed or saved after the run.
 - A run never loops forever. It may still be slow, or crash, as by running out of memory.
 - `auto` is one walker for every 25 birds, rounded up, and 100 at most.
 
@@ -124,7 +125,7 @@ Where the proofs stop:
 - **Shape and speed.** That the huddle stays compact, and how long a run takes, are only tested, and only in some weather.
 - **Routes.** That a route is a shortest one, and that the nearest of equally warm places is taken, are only tested, against a plain search.
 - **Output.** All that's printed or drawn is only tested, including the table's rows, which of a bird's times is rounded up, and that `--in-minutes` changes nothing else. So are the counts of walks and heat lost, the heat lost if nobody moved, the measures of evenness, and which bird is followed.
-- **Files and exit codes.** The exit codes are only tested. So is that input beyond a limit is refused with a reason and writes nothing, and that an output never replaces the weather or the other output.
+- **Files and exit codes.** The exit codes are only tested. So is that input beyond a limit is refused with a reason and writes nothing, that an output never replaces the weather or the other output, and which outputs the check refuses.
 
 Checked at run time: each bird's starting cell is empty and touches the birds placed before it.
 

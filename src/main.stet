@@ -1,8 +1,10 @@
 // The huddle command. It exits with 2 for a wrong option or a bad record of weather, and with 3 if
 // its output couldn't be written.
 import cli
+import file_details
 import io
 import system
+import unix { FileInfo }
 import ./fairness
 import ./huddle { BirdCount }
 import ./picture
@@ -70,7 +72,45 @@ fn if_redirected(take stream: Path) -> Path? {
   if stat?.kind == :file { stream } else { none }
 }
 
+// Fails if an output is a folder, or is a new file whose folder doesn't exist.
+fn check_folder(output: Path) {
+  if io.stat(output) is some(stat) {
+    if stat.kind == :folder { fail io.error(output, :is_folder) }
+    return
+  }
+
+  // A link may lead to a file that's yet to be made, and a name that ends in a slash is a folder's.
+  file = file_details.resolve_link(output)
+  if file.display().ends_with("/") { fail io.error(output, :missing) }
+
+  // Unlike a `stat` of the folder, this needs no more access than the output itself.
+  if FileInfo.open_parent(file, :read) is :failed(reason) { fail io.error(output, reason) }
+}
+
+// Refuses the outputs that can be told to be wrong before the run. It only looks.
+fn check_outputs(weather_path: Path?, out_path: Path?, table_path: Path?)
+    uses files.read, file_details.resolve_link {
+  weather_file = weather_path else if_redirected("/dev/stdin")
+  picture_file = out_path else if_redirected("/dev/stdout")
+  picture_name = if out_path is none { "standard output" } else { "--out" }
+  refuse_same_file(weather_file, picture_file, "{picture_name} would overwrite the weather")
+  refuse_same_file(weather_file, table_path, "--table would overwrite the weather")
+  refuse_same_file(picture_file, table_path, same_outputs)
+
+  {
+    if out_path is some(path) { check_folder(path) }
+    if table_path is some(path) { check_folder(path) }
+  } catch e {
+    fail Failure.write_failed("{e}")
+  }
+}
+
 fn execute(options: Options) {
+  // Nothing is simulated until the weather and the outputs have passed, and nothing is printed or
+  // saved until the run is over.
+  claim before recording.record(_, _, _) { read_weather returned _ and check_outputs returned _ }
+  claim before io.save_or_print(_, _) { recording.record returned _ }
+
   // Only input within the limits is simulated. The numbers are the README's, to check the types.
   claim before recording.record(count, record, limit) {
     1 <= count <= 10_000
@@ -85,13 +125,7 @@ fn execute(options: Options) {
   out_path = options.out?.path()
   table_path = options.table_file?.path()
   spells = read_weather(weather_path)
-
-  weather_file = weather_path else if_redirected("/dev/stdin")
-  picture_file = out_path else if_redirected("/dev/stdout")
-  picture_name = if out_path is none { "standard output" } else { "--out" }
-  refuse_same_file(weather_file, picture_file, "{picture_name} would overwrite the weather")
-  refuse_same_file(weather_file, table_path, "--table would overwrite the weather")
-  refuse_same_file(picture_file, table_path, same_outputs)
+  check_outputs(weather_path, out_path, table_path)
 
   recorded = recording.record(options.birds, spells, options.walkers?.limit(options.birds) else 1)
   followed = if options.follow is some(number) { number - 1 } else { recorded.first_to_walk() }
@@ -99,7 +133,7 @@ fn execute(options: Options) {
 
   if table_path is some(path) {
     // Two names for a new file can only be told to be the same once it exists.
-    refuse_same_file(picture_file, path, same_outputs)
+    refuse_same_file(out_path, path, same_outputs)
     unit: report.TimeUnit = if options.in_minutes { :minutes } else { :ticks }
     write(path, report.csv_table(recorded.finished, unit))
   }
