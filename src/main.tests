@@ -219,11 +219,12 @@ test "an output never replaces the weather" with scenarios {
   })
 }
 
-test "the table never replaces the picture" with scenarios {
+test "one new file for both outputs is refused, and isn't made" with scenarios {
   with_tool(() => {
-    expect run_command("gale -n 7 -o both --table ./both")
+    expect run_command("gale -n 7 -o both --table {each("both", "./both")}")
       == refusal("--table would overwrite the picture")
-    expect read_file("both") == run_command("gale -n 7").stdout
+    expect read_file("both") is none
+    expect run_command("both --birds 7") == refusal("\"both\": no such file or folder")
   })
 }
 
