@@ -80,6 +80,14 @@ for name in SAVABLE:
     assert saved(["--out", name]) == "" and take(name) == picture, name
     assert saved(["--table", name]) == picture and take(name) == table, name
 
+# Two outputs are refused just when they lead to one file, whether or not it exists yet.
+for out, table_file in itertools.product(SAVABLE, repeat=2):
+    arguments = ["--out", out, "--table", table_file]
+    if os.path.realpath(out) == os.path.realpath(table_file):
+        expect_refusal(arguments, 2, "huddle: --table would overwrite the picture\n")
+    else:
+        assert saved(arguments) == "" and (take(out), take(table_file)) == (picture, table), arguments
+
 os.mkfifo("pipe")
 with subprocess.Popen(["timeout", "20", "cat", "pipe"], stdout=subprocess.PIPE, text=True) as reader:
     assert saved(["--out", "pipe", "--table", "/dev/stdout"]) == table and reader.stdout.read() == picture
