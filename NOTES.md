@@ -20,6 +20,7 @@ None.
 14. While any bird is walking, no bird sets off that has four or more neighbors in the huddle as it will be once every walker has settled. A walker that settled at the start of this tick isn't walking.
 15. A row of weather is one line, and none is skipped. A cell with a line break in it is refused, as in rule 8, with the line where the first such cell begins.
 16. An output that's a folder, or whose folder doesn't exist, is refused with exit 3 and its path, before anything is simulated. Nothing is printed on standard output, and no file is made or changed. Wrong options and bad weather come first.
+17. Two outputs that name one file are refused as in rule 8, whether or not that file exists yet.
 
 ## Other rules that a user would notice
 - Fairness isn't forced. Birds only seek warmth, and the program reports what comes of it.
@@ -47,3 +48,5 @@ None.
 - The scene keeps one scale for the whole run, which fits the huddle at its widest. On the sample night with one walker, birds are at least four fifths of the widths that test/in_view.py lists.
 - Tints use a fixed scale, from orange at 40 W to blue at 200 W. The last frame is held for four seconds.
 - An output that would overwrite the weather or the other output is refused, even if the shell redirected it. But `> FILE` empties that file before the program starts.
+- A link to a file that doesn't exist yet counts as a name of that file. Two names of one file in a missing folder are refused for the folder, with exit 3.
+- On a disk that ignores case, new outputs such as `both` and `BOTH` are only found to be one file once the picture is saved. The table is then refused, with exit 2.

@@ -24,7 +24,7 @@ Evenness is one minus the Gini coefficient, so 100% means equal shares. Time out
 | `--follow BIRD` | The bird to follow, from 1 to N. By default it's the first one that walks. |
 | `--speed TICKS` | Ticks played in each second. At the default of 12, an hour takes 30 seconds. |
 
-It exits with 2 for a wrong option or bad weather data, and with 3 if an output can't be written. If an output's folder doesn't exist, or the output is itself a folder, it says so before the run, prints nothing on standard output, and makes or changes no file. Other failures, such as a full disk, may only show once the run is over.
+It exits with 2 for a wrong option, such as one file for both outputs, or for bad weather data, and with 3 if an output can't be written. If an output's folder doesn't exist, or the output is itself a folder, it says so before the run, prints nothing on standard output, and makes or changes no file. Other failures, such as a full disk, may only show once the run is over.
 
 ## The table in minutes
 For visitors, `--in-minutes` gives the table's times in whole minutes. A minute is six ticks. The picture and the summary stay the same.

@@ -87,6 +87,14 @@ fn check_folder(output: Path) {
   if FileInfo.open_parent(file, :read) is :failed(reason) { fail io.error(output, reason) }
 }
 
+// Whether two outputs would make one file, which `io.is_same_file` can't tell until it exists.
+fn is_same_new_file(first: Path, second: Path) -> Bool {
+  if io.stat(first) is not none or io.stat(second) is not none { return false }
+
+  // Nothing lies below a file, so only the file itself is within it.
+  io.is_within(file_details.resolve_link(first), file_details.resolve_link(second))
+}
+
 // Refuses the outputs that can be told to be wrong before the run. It only looks.
 fn check_outputs(weather_path: Path?, out_path: Path?, table_path: Path?)
     uses files.read, file_details.resolve_link {
@@ -100,7 +108,12 @@ fn check_outputs(weather_path: Path?, out_path: Path?, table_path: Path?)
   {
     if out_path is some(path) { check_folder(path) }
     if table_path is some(path) { check_folder(path) }
-  } catch e {
+    if out_path is some(out)
+        and table_path is some(table_file)
+        and is_same_new_file(out, table_file) {
+      fail Failure.bad_input(same_outputs)
+    }
+  } catch io.Error(e) {
     fail Failure.write_failed("{e}")
   }
 }
@@ -132,7 +145,7 @@ fn execute(options: Options) {
   write(out_path, picture.draw(recorded, followed, options.speed))
 
   if table_path is some(path) {
-    // Two names for a new file can only be told to be the same once it exists.
+    // A disk that ignores case, or a link made during the run, can still make two names one file.
     refuse_same_file(out_path, path, same_outputs)
     unit: report.TimeUnit = if options.in_minutes { :minutes } else { :ticks }
     write(path, report.csv_table(recorded.finished, unit))
