@@ -9,22 +9,34 @@ import resource
 import subprocess
 
 
-def seconds(options, rows, limit=300):
+def run(options, rows, limit=300):
+    """Returns the seconds that a run took, and its summary."""
     before = resource.getrusage(resource.RUSAGE_CHILDREN).ru_utime
-    subprocess.run(
+    result = subprocess.run(
         [os.environ["PROGRAM"], "-", *options.split(), "--out", "huddle.svg"],
         input="minutes,wind_from,wind_speed,temperature\n" + "".join("%d,%g,%g,%g\n" % row for row in rows),
+        capture_output=True,
         text=True,
         check=True,
         preexec_fn=lambda: resource.setrlimit(resource.RLIMIT_CPU, (limit, limit)),
     )
-    return resource.getrusage(resource.RUSAGE_CHILDREN).ru_utime - before
+    return resource.getrusage(resource.RUSAGE_CHILDREN).ru_utime - before, result.stderr
 
 
 def check(options, awkward, plain):
-    allowed = 2 * seconds(options, plain)
-    taken = seconds(options, awkward, limit=int(allowed) + 2)
+    allowed = 2 * run(options, plain)[0]
+    taken, summary = run(options, awkward, limit=int(allowed) + 2)
     assert taken <= allowed, f"{options}, {awkward[:3]}: {taken:.1f} seconds, of {allowed:.1f} allowed"
+    return summary
+
+
+def check_still(options, rows):
+    gale = [(minutes, wind_from, 12, temperature) for minutes, wind_from, _, temperature in rows]
+    return check(options, rows, plain=gale)
 
 
 check("--birds 500 --walkers auto", [(4320, 270, 12, -35)], plain=[(4320, 0, 12, -35)])
+
+assert "60,480 ticks, 94 walks" in check_still("--birds 1000", [(10080, 270, 0.2, -45)])
+assert "17,280 ticks, 94 walks" in check_still("--birds 1000", [(2880, 270, 0.2, -45)])
+check_still("--birds 1000", [(60, 250 + 7 * hour % 40, (1 + hour % 3) / 10, -40 - hour % 9) for hour in range(168)])
