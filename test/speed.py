@@ -5,6 +5,7 @@ The first may take at most twice as long. The times are the processor's, so that
 machine counts for little.
 """
 import os
+import random
 import resource
 import subprocess
 
@@ -40,3 +41,13 @@ check("--birds 500 --walkers auto", [(4320, 270, 12, -35)], plain=[(4320, 0, 12,
 assert "60,480 ticks, 94 walks" in check_still("--birds 1000", [(10080, 270, 0.2, -45)])
 assert "17,280 ticks, 94 walks" in check_still("--birds 1000", [(2880, 270, 0.2, -45)])
 check_still("--birds 1000", [(60, 250 + 7 * hour % 40, (1 + hour % 3) / 10, -40 - hour % 9) for hour in range(168)])
+
+# Wherever cold birds can find no warmer place, waiting is cheap, even while others walk.
+rng = random.Random(1)
+for walkers in ["1", "2", "5", "auto"]:
+    minutes, swing, prevailing = rng.choice([30, 60, 180]), rng.choice([0, 15, 45]), rng.randrange(360)
+    rows = [
+        (minutes, (prevailing + rng.randint(-swing, swing)) % 360, rng.uniform(0.01, 0.3), rng.randint(-90, -40))
+        for _ in range(2880 // minutes)
+    ]
+    check_still(f"--birds {rng.randint(300, 600)} --walkers {walkers}", rows)
