@@ -45,6 +45,7 @@ None.
 - The same input always gives the same output.
 - On the sample night, 1,000 birds with `--walkers auto` take a minute at most.
 - For 500 birds with `--walkers auto`, three days of `4320,270,12,-35` take at most twice as long as with `wind_from` 0.
+- For 1,000 birds, a cold, nearly still week takes at most twice as long as the same record at 12 m/s, whether it's one row or a row for each hour.
 - The scene keeps one scale for the whole run, which fits the huddle at its widest. On the sample night with one walker, birds are at least four fifths of the widths that test/in_view.py lists.
 - Tints use a fixed scale, from orange at 40 W to blue at 200 W. The last frame is held for four seconds.
 - An output that would overwrite the weather or the other output is refused, even if the shell redirected it. But `> FILE` empties that file before the program starts.

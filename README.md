@@ -81,7 +81,7 @@ A row is one line. A cell may be quoted, but one with a line break in it is refu
 | `wind_speed` | from 0 to 90 m/s |
 | `temperature` | from -90 to 60 °C |
 
-Both ends of a range are allowed. Anything beyond them is refused with exit 2 before the run starts, so nothing is printed on standard output, and no file is made or changed. A large run can still be slow, and prints nothing until it's done: 31 days take seconds for 37 birds, and minutes for 10,000. More walkers take longer, and make a larger picture. With `--walkers auto`, the sample night takes about 2 seconds for 1,000 birds, and 20 for 10,000. At that rate, 31 days of 10,000 birds would take half an hour, and make a picture of some 700 MB.
+Both ends of a range are allowed. Anything beyond them is refused with exit 2 before the run starts, so nothing is printed on standard output, and no file is made or changed. A large run can still be slow, and prints nothing until it's done: 31 days take seconds for 37 birds, and minutes for 10,000. Cold, nearly still weather takes about as long as a gale, or up to about four times as long if it changes every minute. More walkers take longer, and make a larger picture. With `--walkers auto`, the sample night takes about 2 seconds for 1,000 birds, and 20 for 10,000. At that rate, 31 days of 10,000 birds would take half an hour, and make a picture of some 700 MB.
 
 That refuses the 999.9, 99.9 or -99.9 that a station writes for a missing wind speed or temperature. No reading is guessed, and no row is skipped. But a marker inside a column's range, such as a temperature of -9.9 or a `wind_from` of 99.9, can't be told from a reading, so it's believed.
 

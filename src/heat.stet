@@ -21,12 +21,24 @@ data Windbreak { offset: Cell, share: F64 }
 
 // A spell of weather, with its wakes worked out.
 pub type Air { pub readonly spell: Spell, windbreaks: List<Windbreak> }
+  claim identical(@windbreaks, windbreaks_in(@spell))
 
-pub fn Air.new(spell: Spell) -> Air {
-  windbreaks = hex.disk(wake_length)
+pub fn Air.new(spell: Spell) -> Air { Air { spell, windbreaks: windbreaks_in(spell) } }
+
+// Unlike `==`, this tells 0 from -0, so nothing that's worked out from the two can differ.
+pub fn Air.is_same(self, other: Air) -> Bool {
+  claim result == identical(self, other)
+
+  @spell.minutes == other.spell.minutes
+    and @spell.wind_from.bits() == other.spell.wind_from.bits()
+    and @spell.wind_speed.bits() == other.spell.wind_speed.bits()
+    and @spell.temperature.bits() == other.spell.temperature.bits()
+}
+
+fn windbreaks_in(spell: Spell) -> List<Windbreak> {
+  hex.disk(wake_length)
     .map(offset => Windbreak { offset, share: stopped_share(offset.center(), spell.downwind()) })
     .filter(windbreak => windbreak.share > 0.01)
-  Air { spell, windbreaks }
 }
 
 fn stopped_share(offset: Point, downwind: Point) -> F64 {

@@ -179,6 +179,7 @@ pub spec fn Huddle.has_advanced(self, before: Walk) -> Bool {
 pub fn Huddle.step(edit self) {
   proved require every walk in @walks { not walk.has_arrived() }
   claim is_one_step(old @cells, self)
+  claim every bird, cell in @cells { @is_walking(bird) == (cell != (old @cells)[bird]) }
   claim @walks.size == (old @walks).size
   claim every at, walk in @walks { is_one_further((old @walks)[at], walk) }
 

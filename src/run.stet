@@ -26,9 +26,19 @@ pub type Run {
   pub readonly ticks: Size,
   pub readonly walkers: WalkerCount,  // how many birds may walk at once
   pub readonly most_walking: Size,    // the most that have moved in one tick
+
+  // In a cold, nearly still spell, most birds on the edge find no warmer place. They don't look
+  // again until the planned huddle or the air has changed.
+  dead_ends: Set<Cell> = Set(),
+  last_air: Air? = none,
 }
   claim @birds.size == @huddle.cells.size
   claim @huddle.walks.size <= @most_walking <= @walkers
+
+  // No bird is kept waiting by a search that's out of date.
+  claim if @last_air is some(air) {
+    every cell in @dead_ends { turns.is_dead_end(@huddle.planned, cell, air) }
+  }
 
   // Each bird's inside, edge and walking ticks add up to the run.
   claim every bird in @birds {
@@ -131,11 +141,18 @@ pub fn Run.tick(edit self, air: Air) {
     )
   }
 
+  if not (@last_air is some(last) and last.is_same(air)) {
+    @dead_ends = Set()
+    @last_air = air
+  }
+
   @huddle.settle()
   if @huddle.walks.size < @walkers
-      and turns.next_walk(@huddle, @birds.map(bird => bird.chill), air) is some(walk) {
+      and turns.next_walk(@huddle, @birds.map(bird => bird.chill), air, edit @dead_ends)
+        is some(walk) {
     @birds[walk.bird].walks += 1
     @huddle.send(walk)
+    @dead_ends = Set()
   }
 
   @huddle.step()

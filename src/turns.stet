@@ -1,5 +1,6 @@
 // Decides whose turn it is to walk, and where that bird settles. Nothing here aims at fairness: a
 // bird only looks for a warmer place for itself.
+import ./cluster { Cluster }
 import ./heat { Air }
 import ./hex { Cell }
 import ./huddle { Huddle }
@@ -46,6 +47,10 @@ pub fn best_walk(huddle: Huddle, bird: Size, air: Air) -> Walk? {
     }
   }
 
+  claim if air.spell.wind_speed != 0.0 and huddle.can_leave(bird) {
+    (result is none) == is_dead_end(huddle.planned, start, air)
+  }
+
   if air.spell.is_calm() or not huddle.can_leave(bird) { return none }
   rim = Rim(huddle.without(bird), huddle.cells[bird])
   prove every other: Walk {
@@ -58,6 +63,12 @@ pub fn best_walk(huddle: Huddle, bird: Size, air: Air) -> Walk? {
 
   place = try warmer_place(rim, air)
   Walk { bird, route: rim.route_to(place) }
+}
+
+// Whether a bird could leave this cell of the planned huddle, but would find no warmer place. This
+// is for claims.
+pub fn is_dead_end(planned: Cluster, cell: Cell, air: Air) -> Bool {
+  planned.has_one_arc(cell) and warmer_place(Rim(planned.without(cell), cell), air) is none
 }
 
 // Returns the warmest place downwind, if it's warmer than the start. The nearest wins a tie.
@@ -105,7 +116,7 @@ fn holds_huddle_together(huddle: Huddle, bird: Size) -> Bool {
 }
 
 // Returns a bird's planned walk, or none if it isn't free. A bird that has to give way tries no
-// other place or route.
+// other place or route. This is for claims and tests, as `next_walk` takes a shortcut.
 pub fn free_walk(huddle: Huddle, bird: Size, air: Air) -> Walk? {
   proved require bird < huddle.cells.size
   claim result
@@ -125,9 +136,12 @@ pub fn free_walk(huddle: Huddle, bird: Size, air: Air) -> Walk? {
   if huddle.has_room_for(walk) { walk } else { none }
 }
 
-// Returns the walk of the coldest free bird, unless that bird is comfortable.
-pub fn next_walk(huddle: Huddle, chills: [F64], air: Air) -> Walk? {
+// Returns the walk of the coldest free bird, unless that bird is comfortable. It passes over the
+// birds in `dead_ends`, and adds any more that it finds.
+pub fn next_walk(huddle: Huddle, chills: [F64], air: Air, edit dead_ends: Set<Cell>) -> Walk? {
   require chills.size == huddle.cells.size
+  proved require every cell in dead_ends { is_dead_end(huddle.planned, cell, air) }
+  claim every cell in dead_ends { is_dead_end(huddle.planned, cell, air) }
   claim if result is some(walk) {
     huddle.is_possible(walk)
       and free_walk(huddle, walk.bird, air) == walk
@@ -145,8 +159,13 @@ pub fn next_walk(huddle: Huddle, chills: [F64], air: Air) -> Walk? {
   queue = coldest_first(huddle, chills)
   for at, bird in queue {
     invariant every earlier in 0..at { free_walk(huddle, queue[earlier], air) is none }
+    invariant every cell in dead_ends { is_dead_end(huddle.planned, cell, air) }
 
-    if free_walk(huddle, bird, air) is some(walk) { return walk }
+    if dead_ends.has(huddle.cells[bird]) or holds_huddle_together(huddle, bird) { continue }
+    match best_walk(huddle, bird, air) {
+      some(walk) => if huddle.has_room_for(walk) { return walk }
+      none => dead_ends.add(huddle.cells[bird])
+    }
   }
 
   none
@@ -156,7 +175,10 @@ pub fn next_walk(huddle: Huddle, chills: [F64], air: Air) -> Walk? {
 // numbers.
 fn coldest_first(huddle: Huddle, chills: [F64]) -> List<Size> {
   proved require chills.size == huddle.cells.size
-  claim every bird in result { bird < chills.size and chills[bird] > 80.0 }
+  claim every bird in result {
+    bird < chills.size and chills[bird] > 80.0 and huddle.can_leave(bird)
+  }
+
   claim every bird in 0..chills.size {
     if chills[bird] > 80.0 and huddle.can_leave(bird) { result.has(bird) }
   }
@@ -169,7 +191,10 @@ fn coldest_first(huddle: Huddle, chills: [F64]) -> List<Size> {
 
   var cold = List<Size>()
   for bird, chill in chills {
-    invariant every other in cold { other < bird and chills[other] > 80.0 }
+    invariant every other in cold {
+      other < bird and chills[other] > 80.0 and huddle.can_leave(other)
+    }
+
     invariant every other in 0..bird {
       if chills[other] > 80.0 and huddle.can_leave(other) { cold.has(other) }
     }

@@ -8,11 +8,16 @@ fn wind(wind_from: F64, wind_speed: F64) -> Air {
   Air(Spell { minutes: 1, wind_from, wind_speed, temperature: -30.0 })
 }
 
+fn first_walk(huddle: Huddle, chills: [F64], air: Air) -> Walk? {
+  var dead_ends = Set<Cell>()
+  next_walk(huddle, chills, air, edit dead_ends)
+}
+
 // Seven comfortable birds, but for those in these cells.
 fn walk_of_seven(cold: [(Cell, F64)], air: Air) -> Walk? {
   huddle = Huddle(7)
   chills = huddle.cells.map(cell => cold.first_where(pair => pair.0 == cell)?.1 else 0.0)
-  next_walk(huddle, chills, air)
+  first_walk(huddle, chills, air)
 }
 
 const west = Cell { q: -1, r: 0 }
@@ -43,7 +48,7 @@ test "of equally cold birds, the lowest number goes" {
   huddle = Huddle(19)
   air = wind(F64(each(0..12) * 30), 12.0)
   free = List.filled_by(19, bird => bird).filter(bird => best_walk(huddle, bird, air) is not none)
-  expect free.size > 1 and next_walk(huddle, List.filled(19, 150.0), air)?.bird == free[0]
+  expect free.size > 1 and first_walk(huddle, List.filled(19, 150.0), air)?.bird == free[0]
 }
 
 // Watts that are this close differ only by the rounding of the arithmetic.
@@ -101,7 +106,7 @@ test "every bird's choice matches a search of all the cells, as the wind veers" 
     expect_plain_choices(huddle, air)
 
     chills = List.filled_by(count, _ => rng.float() * 300.0)
-    if next_walk(huddle, chills, air) is some(walk) { huddle.send(walk) }
+    if first_walk(huddle, chills, air) is some(walk) { huddle.send(walk) }
     huddle = after_walking(huddle)
   }
 }
@@ -140,6 +145,39 @@ test "a steady wind along a line of the grid makes ties, and rounding doesn't se
     settled = state.huddle.settled()
     if settled.walks.is_empty() { expect_plain_choices(settled, air) }
   }
+}
+
+test "in nearly still air, birds that found no place go as soon as one turns up" {
+  (count, walkers) = (each(19, 37, 61), each(1, 2, 5))
+  var rng = random.new(u64(count + walkers)), state = run.Run(count, walkers)
+  var spell = Spell { minutes: 1, wind_from: 270.0, wind_speed: 0.2, temperature: -45.0 }
+  var stalls = 0, starts = 0
+  for _ in 0..150 {
+    // One reading changes at a time, so that none can be overlooked.
+    match rng.below(3) {
+      0 => spell.wind_from = F64(rng.below(360))
+      1 => spell.wind_speed = [0.01, 0.1, 0.3, 3.0][rng.below(4)]
+      else => spell.temperature = [-90.0, -45.0, 38.0][rng.below(3)]
+    }
+
+    air = Air(spell)
+    for _ in 0..20 {
+      settled = state.huddle.settled()
+      chills = state.birds.map(bird => bird.chill)
+      coldest_free = List
+        .filled_by(count, bird => bird)
+        .filter(bird => settled.walks.size < walkers and chills[bird] > 80.0)
+        .sorted_by(bird => (-chills[bird], bird))
+        .first_where(bird => free_walk(settled, bird, air) is not none)
+
+      state.tick(air)
+      expect state.huddle.walks.get(settled.walks.size)?.bird == coldest_free
+      if coldest_free is not none { starts += 1 }
+      if state.huddle.walks.is_empty() and chills.any(chill => chill > 80.0) { stalls += 1 }
+    }
+  }
+
+  expect starts > 10 and stalls > 10
 }
 
 type Verdict = free | would_split | blocked(Mishap)
