@@ -228,6 +228,15 @@ test "one new file for both outputs is refused, and isn't made" with scenarios {
   })
 }
 
+test "the table never replaces the picture, even on a disk that ignores case" with scenarios {
+  with_tool(() => {
+    main_host().edit_disk(disk => { disk.ignores_case = true })
+    expect run_command("gale -n 7 -o both --table BOTH")
+      == refusal("--table would overwrite the picture")
+    expect read_file("both") == run_command("gale -n 7").stdout
+  })
+}
+
 test "any of the birds can be followed, and no other" with scenarios {
   with_tool(() => {
     expect run_command("gale -n 7 --follow 1").stdout.contains("class='tag'>1<")
