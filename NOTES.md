@@ -37,7 +37,7 @@ None.
 - No bird settles where it would close off a hole.
 - Of equally cold birds, the lowest number goes. Of equally warm places, the one that's fewest steps away is taken.
 - Heat loss is rounded to a microwatt, so places that mirror each other across the wind are equally warm.
-- The grid can pull the huddle to one side of the wind: by about 20 degrees for 60 birds, and 40 for three.
+- The grid can pull the huddle to one side of the wind: by about 20 degrees for 60 birds, and up to about 50 for three.
 - A cell that can't be read as a number, such as `west` or `1e999`, is refused with its column and line, but not its range. So are `minutes` of 2^63 or more.
 - In a quoted cell, a carriage return by itself counts as a line break.
 - A column that's needed is refused if it's given twice.
