@@ -57,7 +57,7 @@ Whenever the option is given, even as 1, the summary ends with two more lines:
 
 The first is the most birds that moved in any one tick, and the second compares all the birds' heat. More walkers cost heat, since every walker feels the wind and shelters nobody. Thousands of birds still need more than one night: after the sample night with `auto`, some of 3,000 have never been outside, and the cold is shared less evenly than if nobody had moved.
 
-While any bird is walking, those with four or more neighbors stay where they are, which keeps the huddle together. Through three days of the row `4320,270,12,-35`, at least 390 of 500 birds are always inside. But some steady winds still draw a huddle out into a long band. With `--birds 500 --walkers auto`, the row `1440,3,12,-25` ends in one that's about 85 cells long, so look at a picture before you show it.
+While any bird is walking, those with four or more neighbors stay where they are, which keeps the huddle together. With `--birds 500 --walkers auto`, at least 390 birds are inside all through the three days of `4320,270,12,-35`. But some steady winds still draw a huddle out into a long band. With the same options, the row `1440,3,12,-25` ends in one that's about 85 cells long, so look at a picture before you show it.
 
 ## The weather
 It's a CSV file, or `-` for standard input, with a row for each spell of weather. Other columns are ignored.
