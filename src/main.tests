@@ -640,3 +640,110 @@ test "--in-minutes takes no value" with scenarios {
     expect result.exit_code == 2 and result.stdout == "" and read_file("minutes") is none
   })
 }
+
+test "eleven birds with two walkers, in nearly still air that turns and then freshens"
+    with scenarios {
+  weather_rows = "40,270,0.05,-60\n40,90,0.05,-60\n40,90,6,-60\n"
+  with_tool(() => {
+    expect table_for("--birds 11 --walkers 2", weather_rows) == """
+      1,488,195,37,7,741.3
+      2,0,682,38,8,965.3
+      3,0,675,45,9,950.5
+      4,5,678,37,7,961.3
+      5,445,229,46,9,810.1
+      6,0,679,41,8,1014.4
+      7,0,670,50,9,958.1
+      8,0,670,50,10,1122.8
+      9,0,666,54,11,1074.1
+      10,0,669,51,10,1026.6
+      11,0,668,52,10,1016.8
+      """
+    expect run_command("- --birds 11 --walkers 2", input: header + weather_rows).stderr
+      .contains("Heat lost in all: 107%")
+  })
+}
+
+test "in minutes, a bird with a short walk may show no time walking" with scenarios {
+  with_tool(() => {
+    expect table_for("--birds 14 --in-minutes", "12,20,14,-30\n") == """
+      1,8,4,0,0,58.7
+      2,5,6,1,1,96.8
+      3,0,11,1,1,125.1
+      4,2,10,0,0,72.9
+      5,0,11,1,1,112.8
+      6,8,4,0,0,36.4
+      7,0,12,0,1,96.2
+      8,0,11,1,1,114.9
+      9,0,11,1,1,113.7
+      10,5,6,1,1,83.4
+      11,0,12,0,0,92.8
+      12,0,11,1,2,124.2
+      13,0,12,0,0,93.6
+      14,2,9,1,1,109.9
+      """
+  })
+}
+
+test "a station's untidy export is run, with its columns in any order" with scenarios {
+  export = "\u{feff}time,temperature,flag,wind_speed,flag,wind_from,minutes\r\n"
+    + "03:00, -31.5 ,a,14.5,b,360,8\r\n\r\n03:08,-28,,\"9\",,45,7\r\n"
+  with_tool(() => {
+    result =
+      run_command("- --birds 9 --follow 9 --speed 0.5 -o picture --table ticks", input: export)
+    expect result.exit_code == 0
+    expect result.stderr.contains("Evenness of heat lost: 95% (76% if nobody moved)")
+    expect read_file("ticks") == """
+      bird,inside_ticks,edge_ticks,walking_ticks,walks,heat_lost_kj
+      1,20,61,9,2,128.5
+      2,0,81,9,2,147.9
+      3,0,77,13,3,151.2
+      4,0,78,12,2,147.7
+      5,10,76,4,1,120.8
+      6,5,79,6,1,126.3
+      7,0,83,7,1,139.9
+      8,5,74,11,2,144.8
+      9,0,82,8,2,159.5
+
+      """
+  })
+}
+
+test "a column that's needed is refused if it's given twice" with scenarios {
+  with_tool(() => {
+    expect run_command("- --birds 7", input: "{header.trim()},wind_speed\n5,270,12,-30,23\n")
+      == refusal("in the weather, two columns are called wind_speed")
+  })
+}
+
+test "after two refusals, an old picture in a folder is still there to be replaced" with scenarios {
+  with_tool(() => {
+    write_file("w.csv", "{header}12,180,10,-25\n")
+    write_file("pictures/old.svg", "old")
+    expect run_command("w.csv --birds 5 --table ./w.csv")
+      == refusal("--table would overwrite the weather")
+    expect run_command("w.csv --birds 5 --out pictures")
+      == CommandResult { exit_code: 3, stderr: "huddle: \"pictures\": it's a folder\n" }
+    expect read_file("pictures/old.svg") == "old"
+
+    result = run_command("w.csv --birds 5 --out pictures/old.svg --table ticks")
+    expect result.exit_code == 0 and result.stderr.starts_with("5 birds, 72 ticks, 18 walks")
+    expect read_file("pictures/old.svg") == run_command("w.csv --birds 5").stdout
+    expect read_file("ticks") == """
+      bird,inside_ticks,edge_ticks,walking_ticks,walks,heat_lost_kj
+      1,0,61,11,3,126.2
+      2,0,63,9,4,127.5
+      3,0,63,9,3,124.3
+      4,0,58,14,4,134.3
+      5,0,60,12,4,137.8
+
+      """
+  })
+}
+
+test "bad weather is reported before a mistyped folder" with scenarios {
+  record = "{header}5,360,12,-30\n5,360.1,12,-30\n"
+  with_tool(() => {
+    expect run_command("- --birds 7 --out nope/huddle.svg", input: record)
+      == refusal("in the weather, wind_from: must be from 0 to 360 degrees, on line 3")
+  })
+}
