@@ -25,7 +25,9 @@ pub type Air { pub readonly spell: Spell, windbreaks: List<Windbreak> }
 
 pub fn Air.new(spell: Spell) -> Air { Air { spell, windbreaks: windbreaks_in(spell) } }
 
-// Unlike `==`, this tells 0 from -0, so nothing that's worked out from the two can differ.
+// Whether nothing that's worked out from the two can differ. So unlike `==`, it tells 0 from -0.
+// A spell's minutes don't affect the heat, but comparing them makes the two identical, and then a
+// proof needn't know which fields a search reads. At worst, a search is repeated for a new row.
 pub fn Air.is_same(self, other: Air) -> Bool {
   claim result == identical(self, other)
 

@@ -1,4 +1,5 @@
 // Takes a huddle through a record of weather, a tick at a time, and keeps each bird's account.
+import ./dead_ends { DeadEnds }
 import ./heat { Air }
 import ./hex { Cell, touches }
 import ./huddle { BirdCount, Huddle, Role, is_one_step }
@@ -26,19 +27,13 @@ pub type Run {
   pub readonly ticks: Size,
   pub readonly walkers: WalkerCount,  // how many birds may walk at once
   pub readonly most_walking: Size,    // the most that have moved in one tick
-
-  // In a cold, nearly still spell, most birds on the edge find no warmer place. They don't look
-  // again until the planned huddle or the air has changed.
-  dead_ends: Set<Cell> = Set(),
-  last_air: Air? = none,
+  dead_ends: DeadEnds,
 }
   claim @birds.size == @huddle.cells.size
   claim @huddle.walks.size <= @most_walking <= @walkers
 
   // No bird is kept waiting by a search that's out of date.
-  claim if @last_air is some(air) {
-    every cell in @dead_ends { turns.is_dead_end(@huddle.planned, cell, air) }
-  }
+  claim @dead_ends.are_up_to_date(@huddle.planned)
 
   // Each bird's inside, edge and walking ticks add up to the run.
   claim every bird in @birds {
@@ -85,6 +80,7 @@ pub fn Run.new(count: BirdCount, walkers: WalkerCount = 1) -> Run {
     ticks: 0,
     walkers,
     most_walking: 0,
+    dead_ends: DeadEnds(),
   }
 }
 
@@ -141,21 +137,11 @@ pub fn Run.tick(edit self, air: Air) {
     )
   }
 
-  if not (@last_air is some(last) and last.is_same(air)) {
-    @dead_ends = Set()
-    @last_air = air
-  }
-
   @huddle.settle()
-  if @huddle.walks.size < @walkers
-      and turns.next_walk(@huddle, @birds.map(bird => bird.chill), air, edit @dead_ends)
-        is some(walk) {
-    @birds[walk.bird].walks += 1
-    @huddle.send(walk)
-    @dead_ends = Set()
-  }
-
+  @send_next_bird(air)
   @huddle.step()
+  @keep_accounts(air)
+
   prove every index in 0..@birds.size {
     @huddle.is_walking(index) == (@huddle.cells[index] != (old @huddle.cells)[index])
   }
@@ -163,7 +149,23 @@ pub fn Run.tick(edit self, air: Air) {
   prove every cell: Cell {
     @huddle.standing.has(cell) == ((old @huddle.cells).has(cell) and @huddle.cells.has(cell))
   }
+}
 
+// Sends the coldest free bird, if there's one and another may walk.
+fn Run.send_next_bird(edit self, air: Air) {
+  proved require every walk in @huddle.walks { not walk.has_arrived() }
+
+  if @huddle.walks.size >= @walkers { return }
+  chills = @birds.map(bird => bird.chill)
+  walk = turns.next_walk(@huddle, chills, air, edit @dead_ends) else return
+  @birds[walk.bird].walks += 1
+  @huddle.send(walk)
+  @dead_ends.forget()
+  @most_walking = max(@most_walking, @huddle.walks.size)
+}
+
+// Counts the tick for each bird, along with the heat that it lost where it is now.
+fn Run.keep_accounts(edit self, air: Air) {
   for index, edit bird in @birds {
     watts = air.heat_loss(@huddle.standing, @huddle.cells[index])
     bird.chill += (watts - bird.chill) / chill_lag_ticks
@@ -172,7 +174,6 @@ pub fn Run.tick(edit self, air: Air) {
   }
 
   @ticks += 1
-  @most_walking = max(@most_walking, @huddle.walks.size)
 }
 
 // This is only here for its claim: in any weather, a walker stands in its new place after one tick

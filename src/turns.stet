@@ -1,6 +1,7 @@
 // Decides whose turn it is to walk, and where that bird settles. Nothing here aims at fairness: a
 // bird only looks for a warmer place for itself.
 import ./cluster { Cluster }
+import ./dead_ends { DeadEnds }
 import ./heat { Air }
 import ./hex { Cell }
 import ./huddle { Huddle }
@@ -136,12 +137,11 @@ pub fn free_walk(huddle: Huddle, bird: Size, air: Air) -> Walk? {
   if huddle.has_room_for(walk) { walk } else { none }
 }
 
-// Returns the walk of the coldest free bird, unless that bird is comfortable. It passes over the
-// birds in `dead_ends`, and adds any more that it finds.
-pub fn next_walk(huddle: Huddle, chills: [F64], air: Air, edit dead_ends: Set<Cell>) -> Walk? {
+// Returns the walk of the coldest free bird, unless that bird is comfortable.
+pub fn next_walk(huddle: Huddle, chills: [F64], air: Air, edit dead_ends: DeadEnds) -> Walk? {
   require chills.size == huddle.cells.size
-  proved require every cell in dead_ends { is_dead_end(huddle.planned, cell, air) }
-  claim every cell in dead_ends { is_dead_end(huddle.planned, cell, air) }
+  proved require dead_ends.are_up_to_date(huddle.planned)
+  claim dead_ends.are_up_to_date(huddle.planned)
   claim if result is some(walk) {
     huddle.is_possible(walk)
       and free_walk(huddle, walk.bird, air) == walk
@@ -159,13 +159,11 @@ pub fn next_walk(huddle: Huddle, chills: [F64], air: Air, edit dead_ends: Set<Ce
   queue = coldest_first(huddle, chills)
   for at, bird in queue {
     invariant every earlier in 0..at { free_walk(huddle, queue[earlier], air) is none }
-    invariant every cell in dead_ends { is_dead_end(huddle.planned, cell, air) }
+    invariant dead_ends.are_up_to_date(huddle.planned)
 
-    if dead_ends.has(huddle.cells[bird]) or holds_huddle_together(huddle, bird) { continue }
-    match best_walk(huddle, bird, air) {
-      some(walk) => if huddle.has_room_for(walk) { return walk }
-      none => dead_ends.add(huddle.cells[bird])
-    }
+    if holds_huddle_together(huddle, bird) { continue }
+    walk = dead_ends.best_walk(huddle, bird, air) else continue
+    if huddle.has_room_for(walk) { return walk }
   }
 
   none

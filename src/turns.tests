@@ -9,7 +9,7 @@ fn wind(wind_from: F64, wind_speed: F64) -> Air {
 }
 
 fn first_walk(huddle: Huddle, chills: [F64], air: Air) -> Walk? {
-  var dead_ends = Set<Cell>()
+  var dead_ends = DeadEnds()
   next_walk(huddle, chills, air, edit dead_ends)
 }
 
