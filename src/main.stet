@@ -1,5 +1,7 @@
 // The huddle command. It exits with 2 for a wrong option or a bad record of weather, and with 3 if
 // its output couldn't be written.
+part outputs
+
 import cli
 import file_details
 import io
@@ -40,82 +42,14 @@ Options is cli.Cli {
   speed as "--speed TICKS"
 }
 
-// The ways that a run can fail. Each one holds the message for the user.
-type Failure = bad_input(Text) | write_failed(Text)
-
-const same_outputs = "--table would overwrite the picture"
+data BadInput { message: Text }
 
 fn read_weather(path: Path?) -> List<Spell> {
   claim if succeeds { result.sum(spell => spell.minutes) <= 44_640 }
 
-  bytes = io.reader_or_stdin(path).read_all() catch e { fail Failure.bad_input("{e}") }
-  text = bytes.utf8() else fail Failure.bad_input("the weather isn't UTF-8 text")
-  weather.parse(text) catch e { fail Failure.bad_input("in the weather, {e}") }
-}
-
-fn write(path: Path?, text: Str) {
-  io.save_or_print(path, add => add(text)) catch e { fail Failure.write_failed("{e}") }
-}
-
-// The weather has been read by now, so a failed lookup only means that it isn't safe to write.
-fn refuse_same_file(first: Path?, second: Path?, message: Str) {
-  if first is some(a) and second is some(b) {
-    is_same = io.is_same_file(a, b) catch e { fail Failure.write_failed("{e}") }
-    if is_same { fail Failure.bad_input(message) }
-  }
-}
-
-// Returns a standard stream's path if the shell has redirected it to or from a file. A terminal or
-// a pipe can be shared without losing anything.
-fn if_redirected(take stream: Path) -> Path? {
-  stat = io.stat(stream) catch e { fail Failure.write_failed("{e}") }
-  if stat?.kind == :file { stream } else { none }
-}
-
-// Fails if an output is a folder, or is a new file whose folder doesn't exist.
-fn check_folder(output: Path) {
-  if io.stat(output) is some(stat) {
-    if stat.kind == :folder { fail io.error(output, :is_folder) }
-    return
-  }
-
-  // A link may lead to a file that's yet to be made, and a name that ends in a slash is a folder's.
-  file = file_details.resolve_link(output)
-  if file.display().ends_with("/") { fail io.error(output, :missing) }
-
-  // Unlike a `stat` of the folder, this needs no more access than the output itself.
-  if FileInfo.open_parent(file, :read) is :failed(reason) { fail io.error(output, reason) }
-}
-
-// Whether two outputs would make one file, which `io.is_same_file` can't tell until it exists.
-fn is_same_new_file(first: Path, second: Path) -> Bool {
-  if io.stat(first) is not none or io.stat(second) is not none { return false }
-
-  // Nothing lies below a file, so only the file itself is within it.
-  io.is_within(file_details.resolve_link(first), file_details.resolve_link(second))
-}
-
-// Refuses the outputs that can be told to be wrong before the run. It only looks.
-fn check_outputs(weather_path: Path?, out_path: Path?, table_path: Path?)
-    uses files.read, file_details.resolve_link {
-  weather_file = weather_path else if_redirected("/dev/stdin")
-  picture_file = out_path else if_redirected("/dev/stdout")
-  picture_name = if out_path is none { "standard output" } else { "--out" }
-  refuse_same_file(weather_file, picture_file, "{picture_name} would overwrite the weather")
-  refuse_same_file(weather_file, table_path, "--table would overwrite the weather")
-  refuse_same_file(picture_file, table_path, same_outputs)
-
-  {
-    if out_path is some(path) { check_folder(path) }
-    if table_path is some(path) { check_folder(path) }
-    if out_path is some(out)
-        and table_path is some(table_file)
-        and is_same_new_file(out, table_file) {
-      fail Failure.bad_input(same_outputs)
-    }
-  } catch io.Error(e) {
-    fail Failure.write_failed("{e}")
-  }
+  bytes = io.reader_or_stdin(path).read_all() catch e { fail BadInput { message: "{e}" } }
+  text = bytes.utf8() else fail BadInput { message: "the weather isn't UTF-8 text" }
+  weather.parse(text) catch e { fail BadInput { message: "in the weather, {e}" } }
 }
 
 fn execute(options: Options) {
@@ -134,21 +68,22 @@ fn execute(options: Options) {
       }
   }
 
-  weather_path = options.weather.path()
-  out_path = options.out?.path()
-  table_path = options.table_file?.path()
-  spells = read_weather(weather_path)
-  check_outputs(weather_path, out_path, table_path)
+  paths = Paths {
+    weather: options.weather.path(),
+    picture: options.out?.path(),
+    table_file: options.table_file?.path(),
+  }
+
+  spells = read_weather(paths.weather)
+  check_outputs(paths)
 
   recorded = recording.record(options.birds, spells, options.walkers?.limit(options.birds) else 1)
   followed = if options.follow is some(number) { number - 1 } else { recorded.first_to_walk() }
-  write(out_path, picture.draw(recorded, followed, options.speed))
+  write_picture(paths, picture.draw(recorded, followed, options.speed))
 
-  if table_path is some(path) {
-    // A disk that ignores case, or a link made during the run, can still make two names one file.
-    refuse_same_file(out_path, path, same_outputs)
+  if paths.table_file is not none {
     unit: report.TimeUnit = if options.in_minutes { :minutes } else { :ticks }
-    write(path, report.csv_table(recorded.finished, unit))
+    write_table(paths, report.csv_table(recorded.finished, unit))
   }
 
   io.print_error(report.summary(recorded.finished, recorded.last_minute().evenness_if_still))
@@ -167,8 +102,9 @@ fn main() -> u8 {
   options = cli.read<Options>("huddle") catch e { return cli.report(e) }
   execute(options) catch failure {
     return match failure {
-      :bad_input(message) => report_error(2, message)
-      :write_failed(message) => report_error(3, message)
+      BadInput(bad) => report_error(2, bad.message)
+      // Only the outputs fail in this way, since `read_weather` turns its own into `BadInput`.
+      io.Error(e) => report_error(3, "{e}")
     }
   }
 
