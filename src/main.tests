@@ -14,6 +14,18 @@ fn refusal(message: Str) -> CommandResult {
   CommandResult { exit_code: 2, stderr: "huddle: {message}\n" }
 }
 
+fn saved_lines(name: Str) -> List<Text> {
+  text = read_file(name) else panic("{name} wasn't saved")
+  text.lines().map(line => "{line}")
+}
+
+// Runs the tool on these rows of weather, and returns the table's rows, without its header.
+fn table_for(options: Str, weather_rows: Str) -> Text {
+  expect run_command("- {options} -o picture --table ticks", input: header + weather_rows).exit_code
+    == 0
+  saved_lines("ticks")[1..].join("\n")
+}
+
 test "a lone bird spends the whole hour on the edge" with scenarios {
   with_tool(() => {
     expect run_command("gale -n 1 --table ticks").stderr == """
@@ -31,8 +43,8 @@ test "a lone bird spends the whole hour on the edge" with scenarios {
 test "each row of the table adds up to the run" with scenarios {
   with_tool(() => {
     expect run_command("- --birds 19 --table ticks", input: gale).exit_code == 0
-    rows = (read_file("ticks") else panic("it was saved")).lines()[1..]
-      .map(line => { line.split(',').filter_map(cell => cell.to_int()) })
+    rows =
+      saved_lines("ticks")[1..].map(line => { line.split(',').filter_map(cell => cell.to_int()) })
     expect rows.map(row => row[0]) == List.filled_by(19, bird => bird + 1)
     expect rows.all(row => row[1] + row[2] + row[3] == 360)
   })
@@ -62,7 +74,7 @@ test "the summary and the table give the figures of a run in which birds take tu
 
       """
 
-    rows = (read_file("ticks") else panic("it was saved")).lines()[1..]
+    rows = saved_lines("ticks")[1..]
     for index, bird in finished.birds {
       ticks = "{bird.tally.inside},{bird.tally.edge},{bird.tally.walking}"
       expect rows[index] == "{index + 1},{ticks},{bird.walks},{bird.heat_lost.to_fixed(1)}"
@@ -84,7 +96,7 @@ test "the README's table in minutes begins as the README says" with scenarios {
   with_tool(() => {
     expect run_command("- --birds 37 --table minutes --in-minutes", input: winter_night).exit_code
       == 0
-    rows = (read_file("minutes") else panic("it was saved")).lines()
+    rows = saved_lines("minutes")
     expect readme.contains("\n\n    {rows[..5].join("\n    ")}\n\n")
   })
 }
@@ -321,17 +333,9 @@ test "whichever call the disk fails, it exits with 3 or saves both outputs whole
   })
 }
 
-// These records, and the tables that are expected for them, are the ticket's cases for --walkers.
 const five_minutes = "5,270,12,-30\n"
 const turning_gale = "15,285,20,-35\n2,0,0,-35\n15,100,9,-28\n"
 const easing_gale = "20,315,20,-33\n12,230,7,-29\n"
-
-// Returns the table's rows, without its header.
-fn table_for(options: Str, weather_rows: Str) -> Text {
-  expect run_command("- {options} -o picture --table ticks", input: header + weather_rows).exit_code
-    == 0
-  (read_file("ticks") else panic("it was saved")).lines()[1..].join("\n")
-}
 
 test "seven birds with one walker" with scenarios {
   with_tool(() => {
@@ -526,7 +530,6 @@ test "--walkers 1 only adds two lines to the end of the summary" with scenarios 
   })
 }
 
-// The next five tests are the ticket's tables for --in-minutes.
 test "in a calm, each bird spends all its minutes in one way" with scenarios {
   with_tool(() => {
     expect table_for("-n 7 --in-minutes", "90,0,0,-20\n") == """
@@ -607,8 +610,8 @@ test "--in-minutes changes only the table's header and times, which add up to th
     plain = run_command("{command} ticks")
     expect plain.exit_code == 0 and run_command("{command} minutes --in-minutes") == plain
 
-    tick_rows = (read_file("ticks") else panic("it was saved")).lines()
-    minute_rows = (read_file("minutes") else panic("it was saved")).lines()
+    tick_rows = saved_lines("ticks")
+    minute_rows = saved_lines("minutes")
     expect minute_rows[0] == "bird,inside_minutes,edge_minutes,walking_minutes,walks,heat_lost_kj"
     expect minute_rows.size == 20
     for bird in 1..=19 {
