@@ -40,16 +40,6 @@ test "a lone bird spends the whole hour on the edge" with scenarios {
   })
 }
 
-test "each row of the table adds up to the run" with scenarios {
-  with_tool(() => {
-    expect run_command("- --birds 19 --table ticks", input: gale).exit_code == 0
-    rows =
-      saved_lines("ticks")[1..].map(line => { line.split(',').filter_map(cell => cell.to_int()) })
-    expect rows.map(row => row[0]) == List.filled_by(19, bird => bird + 1)
-    expect rows.all(row => row[1] + row[2] + row[3] == 360)
-  })
-}
-
 test "the summary and the table give the figures of a run in which birds take turns"
     with scenarios {
   spells = weather.parse(gale)
@@ -75,7 +65,9 @@ test "the summary and the table give the figures of a run in which birds take tu
       """
 
     rows = saved_lines("ticks")[1..]
+    expect rows.size == 19
     for index, bird in finished.birds {
+      expect bird.tally.inside + bird.tally.edge + bird.tally.walking == 360
       ticks = "{bird.tally.inside},{bird.tally.edge},{bird.tally.walking}"
       expect rows[index] == "{index + 1},{ticks},{bird.walks},{bird.heat_lost.to_fixed(1)}"
     }
@@ -285,22 +277,13 @@ test "the speed sets how long the animation takes" with scenarios {
   })
 }
 
-test "an output that can't be saved is reported" with scenarios {
-  with_tool(() => {
-    expect run_command("gale -n 7 --table missing/ticks").exit_code == 3
-    expect run_command("gale -n 7 --out missing/picture").exit_code == 3
-  })
-}
-
-test "a mistyped folder for the table is reported before the picture is printed or saved"
+test "a mistyped folder for either output is reported before anything is printed or saved"
     with scenarios {
+  (mistyped, other) = each(("--table", "-o"), ("--out", "--table"))
   with_tool(() => {
     write_file("old", "from an earlier run")
-    expect run_command("gale -n 7{each("", " -o old", " -o new")} --table nope/ticks.csv")
-      == CommandResult {
-        exit_code: 3,
-        stderr: "huddle: \"nope/ticks.csv\": no such file or folder\n",
-      }
+    expect run_command("gale -n 7{each("", " {other} old", " {other} new")} {mistyped} nope/file")
+      == CommandResult { exit_code: 3, stderr: "huddle: \"nope/file\": no such file or folder\n" }
 
     expect read_file("old") == "from an earlier run" and read_file("new") is none
   })
