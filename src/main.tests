@@ -2,6 +2,7 @@
 import server/scenarios { CommandResult, main_host, read_file, run_command, write_file }
 import ./fairness
 import ./run
+import ./sample_weather { winter_night }
 
 const header = "minutes,wind_from,wind_speed,temperature\n"
 const gale = "minutes,wind_from,wind_speed,temperature\n60,0,16,-22\n"
@@ -75,7 +76,6 @@ test "the summary and the table give the figures of a run in which birds take tu
 }
 
 const readme: Str = embed "../README.md"
-const winter_night: Str = embed "../weather/winter-night.csv"
 
 test "the README's example prints what the README says" with scenarios {
   with_tool(() => {

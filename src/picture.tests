@@ -4,12 +4,8 @@ import ./hex { Cell, Point }
 import ./huddle { Huddle }
 import ./report
 import ./run
+import ./sample_weather { Gust, veering, winter_night }
 import ./weather { Spell }
-
-const veering = [
-  Spell { minutes: 20, wind_from: 270.0, wind_speed: 12.0, temperature: -30.0 },
-  Spell { minutes: 15, wind_from: 20.0, wind_speed: 20.0, temperature: -35.0 },
-]
 
 data Animation { ticks: List<Int>, values: List<Text>, is_smooth: Bool }
 
@@ -269,25 +265,20 @@ test "no bird ever leaves the view, or goes behind a panel, and nor does the rin
 }
 
 type Flock = Int where 1 <= it <= 150
-data Gust { minutes: u8, wind_from: u16, wind_speed: u8 }
 
 test "every bird is in view, however the wind turns" (
   count: Flock,
   walkers: run.WalkerCount,
   gusts: [Gust; 3],
 ) {
-  spells = gusts.map(gust => Spell {
-    minutes: 2 + Int(gust.minutes % 10),
-    wind_from: F64(gust.wind_from % 361),
-    wind_speed: F64(gust.wind_speed % 91),
-    temperature: -40.0,
+  // These are short, and cold enough that birds walk.
+  spells = gusts.map(gust => {
+    Spell { ..gust.spell(), minutes: 2 + gust.minutes % 10, temperature: -40.0 }
   })
 
   expect_all_in_view(count, spells)
   expect_all_in_view(count, spells, walkers)
 }
-
-const winter_night: Str = embed "../weather/winter-night.csv"
 
 test "the ringed bird of 1,000 doesn't go behind a panel early in the sample night" {
   recorded = recording.record(1000, [Spell { ..weather.parse(winter_night)[0], minutes: 10 }])

@@ -1,7 +1,4 @@
-const veering = [
-  Spell { minutes: 20, wind_from: 270.0, wind_speed: 12.0, temperature: -30.0 },
-  Spell { minutes: 15, wind_from: 20.0, wind_speed: 20.0, temperature: -35.0 },
-]
+import ./sample_weather { veering }
 
 test "a bird's stints add up to its tally" {
   recorded = record(each(1, 2, 19), veering)

@@ -1,37 +1,28 @@
 import ./plain_grid { are_adjacent, cluster_of, has_holes, is_one_piece, neighbor_count }
 import ./plain_walks { planned_cells }
+import ./sample_weather { Gust, air_of, spell_of }
 
 type Few = Int where 1 <= it <= 24
 type FewWalkers = Int where 1 <= it <= 8
-type WholeSpeed = Int where 0 <= it <= 90
-type WholeCelsius = Int where -90 <= it <= 60
-data Gust { minutes: Few, wind_from: u16, wind_speed: WholeSpeed, temperature: WholeCelsius }
-
-fn steady(minutes: Int, wind_from: F64, wind_speed: F64, temperature: F64) -> List<Spell> {
-  [Spell { minutes, wind_from, wind_speed, temperature }]
-}
 
 test "the rules hold at every tick, judged from the birds' cells alone" (
   count: Few,
   gusts: [Gust; 3],
 ) {
-  expect_rules_to_hold(count, 1, spells_of(gusts))
+  expect_rules_to_hold(count, 1, gusts.map(gust => gust.spell()))
 }
 
 test "the rules hold with several walkers too" (count: Few, walkers: FewWalkers, gusts: [Gust; 3]) {
-  expect_rules_to_hold(count, walkers, spells_of(gusts))
+  expect_rules_to_hold(count, walkers, gusts.map(gust => gust.spell()))
 }
 
 test "the rules hold in a crowded procession, though the wind turns right around" {
-  spells =
-    steady(15, 270.0, 20.0, -35.0) + steady(1, 0.0, 0.0, -35.0) + steady(15, 90.0, 20.0, -35.0)
+  spells = [
+    spell_of(15, 270.0, 20.0, -35.0),
+    spell_of(1, 0.0, 0.0, -35.0),
+    spell_of(15, 90.0, 20.0, -35.0),
+  ]
   expect_rules_to_hold(each(2, 3, 5, 19, 80), each(2, 5, 100), spells)
-}
-
-fn spells_of(gusts: [Gust]) -> List<Spell> {
-  gusts.flat_map(gust => {
-    steady(gust.minutes, F64(gust.wind_from % 361), F64(gust.wind_speed), F64(gust.temperature))
-  })
 }
 
 fn expect_rules_to_hold(count: Int, walkers: Int, spells: [Spell]) {
@@ -70,7 +61,7 @@ test "while any bird is walking, none sets off that will have four or more neigh
   gusts: [Gust; 3],
 ) {
   var before = Huddle(count + 12)
-  _ = simulate(count + 12, spells_of(gusts), walkers + 1, now => {
+  _ = simulate(count + 12, gusts.map(gust => gust.spell()), walkers + 1, now => {
     under_way = before.walks.filter(walk => walk.route.size > 1)
     if not under_way.is_empty() and now.huddle.walks.get(under_way.size) is some(walk) {
       expect neighbor_count(planned_cells(before), before.cells[walk.bird]) < 4
@@ -81,7 +72,7 @@ test "while any bird is walking, none sets off that will have four or more neigh
 }
 
 test "the huddle creeps downwind, stays compact, and gives everyone a turn" {
-  spells = steady(360, each(0.0, 45.0, 100.0, 200.0, 270.0), each(4.0, 15.0), -30.0)
+  spells = [spell_of(360, each(0.0, 45.0, 100.0, 200.0, 270.0), each(4.0, 15.0), -30.0)]
   finished = simulate(37, spells, _ => {})
   center = finished.huddle.center()
   expect center.length() > 15.0 and center.dot(spells[0].downwind()) > 0.9 * center.length()
@@ -90,17 +81,17 @@ test "the huddle creeps downwind, stays compact, and gives everyone a turn" {
 }
 
 test "nobody moves in mild weather, or in a calm" {
-  spells = each(steady(60, 270.0, 2.0, 5.0), steady(60, 270.0, 0.0, -40.0))
+  spells = [each(spell_of(60, 270.0, 2.0, 5.0), spell_of(60, 270.0, 0.0, -40.0))]
   expect simulate(19, spells, _ => {}).huddle.cells == Huddle(19).cells
 }
 
 test "an hour at 336 watts is 1,209.6 kilojoules, and the chill catches up with it" {
-  alone = simulate(1, steady(60, 0.0, 16.0, -22.0), _ => {}).birds[0]
+  alone = simulate(1, [spell_of(60, 0.0, 16.0, -22.0)], _ => {}).birds[0]
   expect (alone.heat_lost - 1209.6).abs() < 1e-6 and (alone.chill - 336.0).abs() < 0.01
 }
 
 test "a run sends the bird whose chill is worst, and counts its walk" {
-  air = Air(steady(1, 300.0, 14.0, -30.0)[0])
+  air = air_of(300.0, 14.0, -30.0)
   var state = Run(19), walks = List.filled(19, 0)
   for _ in 0..600 {
     settled = state.huddle.settled()
@@ -119,8 +110,8 @@ test "a run sends the bird whose chill is worst, and counts its walk" {
 }
 
 test "a wind from 360 degrees gives the same run as one from 0" {
-  expect simulate(37, steady(180, 360.0, 12.0, -30.0), _ => {}).birds
-    == simulate(37, steady(180, 0.0, 12.0, -30.0), _ => {}).birds
+  expect simulate(37, [spell_of(180, 360.0, 12.0, -30.0)], _ => {}).birds
+    == simulate(37, [spell_of(180, 0.0, 12.0, -30.0)], _ => {}).birds
 }
 
 test "birds start warm, and a walker feels the wind but shelters nobody" {
@@ -128,7 +119,7 @@ test "birds start warm, and a walker feels the wind but shelters nobody" {
 
   // While one of two birds walks, the other loses the 336 W that a lone bird would.
   var earlier = Run(2).birds, walking_ticks = 0
-  _ = simulate(2, steady(20, 270.0, 16.0, -22.0), now => {
+  _ = simulate(2, [spell_of(20, 270.0, 16.0, -22.0)], now => {
     if now.huddle.walks is [walk] {
       losses = [0, 1].map(bird => now.birds[bird].heat_lost - earlier[bird].heat_lost)
       expect (losses[1 - walk.bird] - 3.36).abs() < 1e-9 and 2.0 < losses[walk.bird] < 3.0
@@ -143,15 +134,18 @@ test "birds start warm, and a walker feels the wind but shelters nobody" {
 
 test "a walker arrives, though the wind turns right around" {
   var state = Run(19)
-  while state.huddle.walks.is_empty() { state.tick(Air(steady(1, 270.0, 16.0, -22.0)[0])) }
+  while state.huddle.walks.is_empty() { state.tick(air_of(270.0, 16.0, -22.0)) }
   walk = state.huddle.walks[0]
-  airs = walk.route[1..].map(_ => Air(steady(1, 90.0, 30.0, -40.0)[0]))
+  airs = walk.route[1..].map(_ => air_of(90.0, 30.0, -40.0))
   expect airs.size > 1 and walker_arrives(state, walk, airs)
 }
 
 test "each of several walkers takes the whole route that it set off on, a step in every tick" {
-  spells =
-    steady(10, 270.0, 20.0, -35.0) + steady(1, 0.0, 0.0, -35.0) + steady(10, 90.0, 20.0, -35.0)
+  spells = [
+    spell_of(10, 270.0, 20.0, -35.0),
+    spell_of(1, 0.0, 0.0, -35.0),
+    spell_of(10, 90.0, 20.0, -35.0),
+  ]
   var ahead = List.filled(60, List<Cell>()), before = Huddle(60).cells, most = 0
   _ = simulate(60, spells, 100, now => {
     starters = now.huddle.walks.filter(walk => ahead[walk.bird].is_empty())
@@ -170,7 +164,7 @@ test "each of several walkers takes the whole route that it set off on, a step i
 }
 
 test "heat loss goes by the birds that are really standing, and not by where walkers are heading" {
-  spells = steady(20, 300.0, 14.0, -30.0)
+  spells = [spell_of(20, 300.0, 14.0, -30.0)]
   air = Air(spells[0])
   var earlier = Run(37)
   _ = simulate(37, spells, 100, now => {
@@ -210,7 +204,7 @@ test "in a west wind, 500 birds with 20 walkers keep at least 390 inside at ever
   set_time_limit(120s)
 
   // A night and a day of this wind are the start of these three days.
-  _ = simulate(500, steady(4320, 270.0, 12.0, -35.0), 20, now => {
+  _ = simulate(500, [spell_of(4320, 270.0, 12.0, -35.0)], 20, now => {
     expect List.filled_by(500, bird => now.huddle.role(bird)).count(role => role == :inside) >= 390
   })
 }

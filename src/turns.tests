@@ -2,11 +2,8 @@ import random
 import ./plain_grid { cluster_of, has_holes, is_one_piece, neighbor_count, steps_around }
 import ./plain_walks { Mishap, first_mishap, planned_cells }
 import ./run
+import ./sample_weather { air_of }
 import ./weather { Spell }
-
-fn wind(wind_from: F64, wind_speed: F64) -> Air {
-  Air(Spell { minutes: 1, wind_from, wind_speed, temperature: -30.0 })
-}
 
 fn first_walk(huddle: Huddle, chills: [F64], air: Air) -> Walk? {
   var dead_ends = DeadEnds()
@@ -25,28 +22,28 @@ const north_west = Cell { q: 0, r: -1 }
 
 test "the coldest bird on the edge walks to the sheltered side" {
   cold = [(hex.origin, 300.0), (west, 200.0), (north_west, 150.0)]
-  walk = walk_of_seven(cold, wind(270.0, 12.0)) else panic("somebody walks")
+  walk = walk_of_seven(cold, air_of(270.0, 12.0)) else panic("somebody walks")
   expect walk.route[0] == west and walk.route[walk.route.size - 1].center().x > 1.0
 }
 
 test "a colder bird that's already in the lee doesn't hold up the others" {
   cold = [(Cell { q: 1, r: 0 }, 300.0), (north_west, 150.0)]
-  expect walk_of_seven(cold, wind(270.0, 12.0))?.route.first() == north_west
+  expect walk_of_seven(cold, air_of(270.0, 12.0))?.route.first() == north_west
 }
 
 test "nobody walks if everyone is comfortable, or if there's no sheltered side" {
-  expect walk_of_seven([(west, comfortable_chill)], wind(270.0, 12.0)) is none
-  expect walk_of_seven([(west, 200.0)], wind(270.0, 0.0)) is none
+  expect walk_of_seven([(west, comfortable_chill)], air_of(270.0, 12.0)) is none
+  expect walk_of_seven([(west, 200.0)], air_of(270.0, 0.0)) is none
 }
 
 test "a bird is comfortable at 80 watts, and no more" {
-  expect walk_of_seven([(west, 80.0)], wind(270.0, 12.0)) is none
-  expect walk_of_seven([(west, 80.000001)], wind(270.0, 12.0))?.route.first() == west
+  expect walk_of_seven([(west, 80.0)], air_of(270.0, 12.0)) is none
+  expect walk_of_seven([(west, 80.000001)], air_of(270.0, 12.0))?.route.first() == west
 }
 
 test "of equally cold birds, the lowest number goes" {
   huddle = Huddle(19)
-  air = wind(F64(each(0..12) * 30), 12.0)
+  air = air_of(F64(each(0..12) * 30), 12.0)
   free = List.filled_by(19, bird => bird).filter(bird => best_walk(huddle, bird, air) is not none)
   expect free.size > 1 and first_walk(huddle, List.filled(19, 150.0), air)?.bird == free[0]
 }
@@ -102,7 +99,7 @@ test "every bird's choice matches a search of all the cells, as the wind veers" 
   count = each(1, 2, 3, 6, 12, 20)
   var rng = random.new(u64(count)), huddle = Huddle(count)
   for _ in 0..40 {
-    air = wind(F64(rng.below(24) * 15), F64(1 + rng.below(25)))
+    air = air_of(F64(rng.below(24) * 15), F64(1 + rng.below(25)))
     expect_plain_choices(huddle, air)
 
     chills = List.filled_by(count, _ => rng.float() * 300.0)
@@ -122,7 +119,7 @@ test "in a ragged huddle, every bird that could safely leave can, and makes the 
       if neighbors == 5 { in_notches += 1 }
     }
 
-    expect_plain_choices(huddle, wind(F64(rng.below(360)), 12.0))
+    expect_plain_choices(huddle, air_of(F64(rng.below(360)), 12.0))
 
     walker = rng.below(19)
     if not huddle.can_leave(walker) { continue }
@@ -138,7 +135,7 @@ test "in a ragged huddle, every bird that could safely leave can, and makes the 
 // In these runs, birds once walked to the mirror image of their own place, or of a nearer one.
 test "a steady wind along a line of the grid makes ties, and rounding doesn't settle them" {
   (count, wind_from) = each((7, 180.0), (19, 30.0), (37, 300.0))
-  air = wind(wind_from, 12.0)
+  air = air_of(wind_from, 12.0)
   var state = run.Run(count)
   for _ in 0..400 {
     state.tick(air)
@@ -195,7 +192,7 @@ test "with several walkers, birds plan, give way and set off as a plain search s
   (count, walkers) = (each(2, 3, 4, 7, 12, 19), each(2, 3, 100))
   var rng = random.new(u64(count + walkers)), state = run.Run(count, walkers)
   for _ in 0..15 {
-    air = wind(F64(rng.below(24) * 15), F64(5 + rng.below(25)))
+    air = air_of(F64(rng.below(24) * 15), F64(5 + rng.below(25)))
     for _ in 0..12 {
       settled = state.huddle.settled()
       expect_plain_choices(settled, air)
