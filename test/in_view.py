@@ -6,11 +6,11 @@ at least four fifths as wide as they were when the panels lay over the scene, if
 time. No run takes over a minute, which is the most that 1,000 birds with `--walkers auto` may take.
 """
 import bisect
-import os
 import re
-import subprocess
 import xml.etree.ElementTree as xml
 from pathlib import Path
+
+from harness import expect_success
 
 NIGHT = Path(__file__).resolve().parent.parent / "weather" / "winter-night.csv"
 TICKS = 2880
@@ -43,8 +43,8 @@ def track(group):
 
 
 def check(birds, former_width=0, options=()):
-    command = [os.environ["PROGRAM"], NIGHT, "--birds", str(birds), "--speed", "1", *options]
-    picture = xml.fromstring(subprocess.run(command, capture_output=True, check=True, timeout=60).stdout)
+    arguments = [NIGHT, "--birds", str(birds), "--speed", "1", *options]
+    picture = xml.fromstring(expect_success(arguments, timeout=60).stdout)
     elements = {element.get("id"): element for element in picture.iter()}
     x, y, scale = numbers(elements["view"].get("transform"))
     assert picture.get("viewBox") == "0 0 1200 720" and 100 * scale >= 0.8 * former_width, birds

@@ -4,20 +4,15 @@
 Given a number of birds and of hours, and any other options, it runs just that.
 """
 import csv
-import os
-import subprocess
 import sys
 import xml.etree.ElementTree as xml
+
+from harness import expect_success
 
 
 def check(birds, hours, options=()):
     rows = [f"60,{(250 + 7 * hour) % 360},{5 + hour % 20},{-20 - hour % 18}\n" for hour in range(hours)]
-    subprocess.run(
-        [os.environ["PROGRAM"], "-", "--birds", str(birds), "--out", "huddle.svg", "--table", "ticks.csv", *options],
-        input="minutes,wind_from,wind_speed,temperature\n" + "".join(rows),
-        text=True,
-        check=True,
-    )
+    expect_success(["-", "--birds", str(birds), "--out", "huddle.svg", "--table", "ticks.csv", *options], "".join(rows))
 
     with open("ticks.csv") as file:
         table = list(csv.DictReader(file))

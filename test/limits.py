@@ -5,11 +5,10 @@ It exits with 2 and says why, prints nothing on standard output, and makes or ch
 rest of the input is as large as it may be, so a run that had begun would be out of time.
 """
 import itertools
-import os
-import subprocess
 from pathlib import Path
 
-HEADER = "minutes,wind_from,wind_speed,temperature\n"
+from harness import HEADER, expect_refusal
+
 LARGEST_INT = 2**63 - 1
 MOST_BIRDS = ["--birds", "10000"]
 LONGEST = "44640,270,8,-24\n"
@@ -26,16 +25,7 @@ CASES = [
 ]
 OUTPUTS = [[], ["--out", "new", "--table", "old"], ["--out", "old", "--table", "new"]]
 
-
-def files():
-    return {path: path.read_bytes() for path in Path().iterdir()}
-
-
 Path("old").write_text("from an earlier run")
 for (options, rows, complaint), outputs in itertools.product(CASES, OUTPUTS):
     Path("weather").write_text(HEADER + rows)
-    before = files()
-    command = [os.environ["PROGRAM"], "weather", *options, *outputs]
-    result = subprocess.run(command, capture_output=True, encoding="utf-8", timeout=20)
-    assert result.returncode == 2 and complaint in result.stderr and result.stdout == "", result
-    assert files() == before, result
+    expect_refusal(["weather", *options, *outputs], 2, complaint)

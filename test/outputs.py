@@ -9,7 +9,9 @@ import os
 import subprocess
 from pathlib import Path
 
-HEADER = "minutes,wind_from,wind_speed,temperature\n"
+from harness import expect_refusal, expect_success, run
+
+SHORT = "5,270,12,-30\n"
 LINKS = {
     "linked": "folder",
     "deep": "folder/inner",
@@ -29,26 +31,12 @@ NOWHERE = ["nope/new", "nope/", "nope/.", "nope/../new", "folder/nope/new", "old
 NOWHERE += [os.path.abspath("nope/new"), "to-nope/new", "into-nope", "loop/new"]
 
 
-def run(arguments, rows, birds):
-    command = [os.environ["PROGRAM"], "-", "--birds", str(birds), *arguments]
-    return subprocess.run(command, input=HEADER + rows, capture_output=True, text=True, timeout=20)
-
-
-def files():
-    return {path: (path.lstat().st_mtime_ns, path.is_file() and path.read_text()) for path in [Path(), *Path().rglob("*")]}
-
-
-def expect_refusal(arguments, exit_code, words, rows="44640,270,8,-24\n", birds=10_000):
-    before = files()
-    result = run(arguments, rows, birds)
-    assert result.returncode == exit_code and words in result.stderr and result.stdout == "", result
-    assert files() == before, result
+def refused(arguments, exit_code, words, rows="44640,270,8,-24\n", birds=10_000):
+    expect_refusal(["-", "--birds", str(birds), *arguments], exit_code, words, rows)
 
 
 def saved(arguments):
-    result = run(arguments, "5,270,12,-30\n", birds=7)
-    assert result.returncode == 0, result
-    return result.stdout
+    return expect_success(["-", "--birds", "7", *arguments], SHORT, timeout=20).stdout
 
 
 def take(name):
@@ -66,11 +54,11 @@ for name, target in LINKS.items():
 
 for bad, (option, other) in itertools.product(FOLDERS + NOWHERE, [("--out", "--table"), ("--table", "--out")]):
     for rest in [[], [other, "old"], [other, "new"], [other, "/dev/stdout"]]:
-        expect_refusal([option, bad, *rest], 3, f'"{bad}"')
+        refused([option, bad, *rest], 3, f'"{bad}"')
 
     # Wrong options and bad weather come first.
-    expect_refusal([option, bad], 2, "--birds", birds=0)
-    expect_refusal([option, bad], 2, "wind_speed", rows="5,270,999.9,-30\n")
+    refused([option, bad], 2, "--birds", birds=0)
+    refused([option, bad], 2, "wind_speed", rows="5,270,999.9,-30\n")
 
 picture = saved(["--table", "new"])
 table = take("new")
@@ -84,7 +72,7 @@ for name in SAVABLE:
 for out, table_file in itertools.product(SAVABLE, repeat=2):
     arguments = ["--out", out, "--table", table_file]
     if os.path.realpath(out) == os.path.realpath(table_file):
-        expect_refusal(arguments, 2, "huddle: --table would overwrite the picture\n")
+        refused(arguments, 2, "huddle: --table would overwrite the picture\n")
     else:
         assert saved(arguments) == "" and (take(out), take(table_file)) == (picture, table), arguments
 
@@ -94,5 +82,5 @@ with subprocess.Popen(["timeout", "20", "cat", "pipe"], stdout=subprocess.PIPE, 
 assert saved(["--out", "/dev/fd/1", "--table", "/dev/null"]) == picture
 
 # A full disk only shows while writing.
-result = run(["--table", "/dev/full"], "5,270,12,-30\n", birds=7)
+result = run(["-", "--birds", "7", "--table", "/dev/full"], SHORT, timeout=20)
 assert result.returncode == 3 and result.stdout == picture, result

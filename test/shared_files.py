@@ -6,18 +6,15 @@ both outputs are whole.
 """
 import itertools
 import os
-import subprocess
 import tempfile
 from pathlib import Path
 
-WEATHER = b"minutes,wind_from,wind_speed,temperature\n5,270,12,-30\n"
+from harness import HEADER, expect_success, run
+
+WEATHER = f"{HEADER}5,270,12,-30\n".encode()
 WEATHER_WAYS = ["{}", "link-{}", "- < {}", "/dev/stdin < {}"]
 PICTURE_WAYS = ["-o ./{}", "-o link-{}", ">> {}", "-o /dev/stdout >> {}"]
 TABLE_WAYS = ["--table {}", "--table link-{}"]
-
-
-def run(arguments, folder):
-    return subprocess.run(f'"$PROGRAM" -n 7 {arguments}', shell=True, cwd=folder, capture_output=True)
 
 
 def check(ways, names, outputs_exist):
@@ -29,7 +26,7 @@ def check(ways, names, outputs_exist):
                 Path(folder, name).touch()
         Path(folder, "a").write_bytes(WEATHER)
 
-        exit_code = run(arguments, folder).returncode
+        exit_code = run(f"-n 7 {arguments}", cwd=folder).returncode
         if Path(folder, "a").read_bytes() != WEATHER:
             return f"{arguments}: the weather was changed"
         if exit_code != (0 if len(set(names)) == 3 else 2):
@@ -39,7 +36,7 @@ def check(ways, names, outputs_exist):
 
 
 Path("weather").write_bytes(WEATHER)
-picture = run("weather --table table", ".").stdout
+picture = expect_success("weather -n 7 --table table").stdout.encode()
 table = Path("table").read_bytes()
 assert picture.startswith(b"<svg") and table.startswith(b"bird,")
 
@@ -52,8 +49,9 @@ problems = [problem for case in cases if (problem := check(*case))]
 assert not problems, "\n".join([f"{len(problems)} cases failed:", *problems])
 
 # Nothing is lost when a pipe or a device is shared, or when the picture isn't printed.
-assert run("- --table /dev/stdout < weather", ".").stdout == picture + table
-assert run("weather --table /dev/null > /dev/null", ".").returncode == 0
-assert run("weather -o saved > saved", ".").returncode == 0 and Path("saved").read_bytes() == picture
-assert run("weather -o saved --table /dev/stdout > ticks", ".").returncode == 0
+assert expect_success("- -n 7 --table /dev/stdout < weather").stdout.encode() == picture + table
+expect_success("weather -n 7 --table /dev/null > /dev/null")
+expect_success("weather -n 7 -o saved > saved")
+assert Path("saved").read_bytes() == picture
+expect_success("weather -n 7 -o saved --table /dev/stdout > ticks")
 assert Path("ticks").read_bytes() == table

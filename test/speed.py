@@ -4,29 +4,26 @@
 The first may take at most twice as long. The times are the processor's, so that other work on the
 machine counts for little.
 """
-import os
 import random
 import resource
-import subprocess
+
+from harness import expect_success
 
 
-def run(options, rows, limit=300):
+def timed(options, rows, limit=300):
     """Returns the seconds that a run took, and its summary."""
     before = resource.getrusage(resource.RUSAGE_CHILDREN).ru_utime
-    result = subprocess.run(
-        [os.environ["PROGRAM"], "-", *options.split(), "--out", "huddle.svg"],
-        input="minutes,wind_from,wind_speed,temperature\n" + "".join("%d,%g,%g,%g\n" % row for row in rows),
-        capture_output=True,
-        text=True,
-        check=True,
+    result = expect_success(
+        ["-", *options.split(), "--out", "huddle.svg"],
+        "".join("%d,%g,%g,%g\n" % row for row in rows),
         preexec_fn=lambda: resource.setrlimit(resource.RLIMIT_CPU, (limit, limit)),
     )
     return resource.getrusage(resource.RUSAGE_CHILDREN).ru_utime - before, result.stderr
 
 
 def check(options, awkward, plain):
-    allowed = 2 * run(options, plain)[0]
-    taken, summary = run(options, awkward, limit=int(allowed) + 2)
+    allowed = 2 * timed(options, plain)[0]
+    taken, summary = timed(options, awkward, limit=int(allowed) + 2)
     assert taken <= allowed, f"{options}, {awkward[:3]}: {taken:.1f} seconds, of {allowed:.1f} allowed"
     return summary
 
