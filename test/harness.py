@@ -34,7 +34,6 @@ def expect_refusal(arguments, exit_code, words, rows=None):
     result = run(arguments, rows, timeout=20)
     assert result.returncode == exit_code and words in result.stderr and result.stdout == "", result
     assert files() == before, result
-    return result
 
 
 def files():

@@ -3,6 +3,9 @@
 
 A refusal says why, prints nothing on standard output, and makes or changes nothing. Its input is as
 large as it may be, so a run that had begun would be out of time.
+
+This script is about the names that --out and --table may have, including two names of one file.
+shared_files.py is about the shell's redirects, and about clashes with the weather.
 """
 import itertools
 import os

@@ -3,6 +3,9 @@
 
 The weather is never changed. A run is refused just when two of the files are one, and otherwise
 both outputs are whole.
+
+This script is about the ways of giving a file, such as the shell's redirects, and about clashes with
+the weather. outputs.py is about the names that --out and --table may have.
 """
 import itertools
 import os
@@ -47,6 +50,17 @@ cases = itertools.product(
 )
 problems = [problem for case in cases if (problem := check(*case))]
 assert not problems, "\n".join([f"{len(problems)} cases failed:", *problems])
+
+# The message names the output that's at fault, even when the shell gave one of the files.
+for arguments, message in [
+    ("- --out weather < weather", "--out would overwrite the weather"),
+    ("- --table weather < weather > /dev/null", "--table would overwrite the weather"),
+    ("weather >> weather", "standard output would overwrite the weather"),
+    ("weather --table both > both", "--table would overwrite the picture"),
+]:
+    result = run(f"-n 7 {arguments}")
+    assert result.returncode == 2 and result.stderr == f"huddle: {message}\n", result
+    assert Path("weather").read_bytes() == WEATHER, result
 
 # Nothing is lost when a pipe or a device is shared, or when the picture isn't printed.
 assert expect_success("- -n 7 --table /dev/stdout < weather").stdout.encode() == picture + table
