@@ -101,10 +101,11 @@ pub fn timeline(recorded: Recording, playback: Playback, followed: Size, area: A
 // How evenly the heat lost so far is shared, with the huddle taking turns and standing still.
 pub fn evenness(recorded: Recording, playback: Playback, area: Area) -> Text {
   var chart = label(area.x, area.y - 14.0, "heading", "How evenly the cold is shared")
+  still = recorded.still
 
   // The axis starts at 50%, unless a line would fall below that.
   fits_top_half =
-    recorded.minutes.all(minute => min(minute.evenness, minute.evenness_if_still) >= 0.5)
+    recorded.minutes.all(minute => min(minute.evenness, still.evenness_at(minute.time)) >= 0.5)
   floor = if fits_top_half { 0.5 } else { 0.0 }
   for level in [floor, (floor + 1.0) / 2.0, 1.0] {
     y = height_of(level, floor, area)
@@ -112,19 +113,19 @@ pub fn evenness(recorded: Recording, playback: Playback, area: Area) -> Text {
     chart.add(label(area.x - 6.0, y + 4.0, "small end", percent(level)))
   }
 
-  still = curve(recorded, area, minute => height_of(minute.evenness_if_still, floor, area))
-  turns = curve(recorded, area, minute => height_of(minute.evenness, floor, area))
-  lines = "<polyline class='still' points='{still}'/><polyline id='turns' class='turns' points='{turns}'/>"
+  still_points =
+    curve(recorded, area, minute => height_of(still.evenness_at(minute.time), floor, area))
+  turns_points = curve(recorded, area, minute => height_of(minute.evenness, floor, area))
+  lines = "<polyline class='still' points='{still_points}'/><polyline id='turns' class='turns' points='{turns_points}'/>"
   chart.add(
     revealed("curves", Area { ..area, y: area.y - 3.0, height: area.height + 6.0 }, playback, lines)
   )
 
   last = recorded.last_minute()
+  last_if_still = still.evenness_at(last.time)
   y = area.bottom() + 36.0
   chart.add(line_key(area.x, y, "turns", "taking turns, ends at {percent(last.evenness)}"))
-  chart.add(
-    line_key(area.across(0.58), y, "still", "standing still, {percent(last.evenness_if_still)}")
-  )
+  chart.add(line_key(area.across(0.58), y, "still", "standing still, {percent(last_if_still)}"))
   chart + time_axis(recorded, area)
 }
 

@@ -7,7 +7,6 @@ import file_details
 import io
 import system
 import unix { FileInfo }
-import ./fairness
 import ./huddle { BirdCount }
 import ./picture
 import ./recording
@@ -86,10 +85,9 @@ fn execute(options: Options) {
     write_table(paths, report.csv_table(recorded.finished, unit))
   }
 
-  io.print_error(report.summary(recorded.finished, recorded.last_minute().evenness_if_still))
+  io.print_error(report.summary(recorded.finished, recorded.still))
   if options.walkers is not none {
-    still_heat_lost = fairness.heat_lost_if_nobody_moved(options.birds, spells)
-    io.print_error(report.cost_of_walking(recorded.finished, still_heat_lost))
+    io.print_error(report.cost_of_walking(recorded.finished, recorded.still))
   }
 }
 

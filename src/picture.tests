@@ -5,6 +5,7 @@ import ./huddle { Huddle }
 import ./report
 import ./run
 import ./sample_weather { Gust, veering, winter_night }
+import ./still { StillHuddle }
 import ./svg_player {
   after, animation, attribute, before, first_animation, float, in_cells, key_color, label_of,
   label_y, numbers, panels, points, rect, view_of,
@@ -270,7 +271,7 @@ test "at every minute, each line of evenness reads as its own figure on the axis
     }
   })
 
-  standing_still = fairness.if_nobody_moved(count, spells)
+  standing_still = StillHuddle(count, spells).evenness_by_minute[1..]
   expect report.percent(taking_turns[34]) != report.percent(standing_still[34])
 
   (class, words, figures) = each(

@@ -4,6 +4,7 @@ import ./fairness
 import ./hex { Cell, Point }
 import ./huddle { BirdCount, Role }
 import ./run { Run, WalkerCount }
+import ./still { StillHuddle }
 import ./weather { Spell, ticks_per_minute }
 
 // Warmth is drawn in shades, from 0 at the warmest chill to `coldest_shade` at the coldest. The
@@ -22,10 +23,11 @@ pub data History {
 
 pub data Stint { from: Int, to: Int, role: Role }
 
-pub data Minute { time: Int, center: Point, evenness: F64, evenness_if_still: F64 }
+pub data Minute { time: Int, center: Point, evenness: F64 }
 
 pub data Recording {
   finished: Run,
+  still: StillHuddle,
   spells: List<Spell>,
   birds: List<History>,
   minutes: List<Minute>,  // the start, and the end of each minute
@@ -54,11 +56,8 @@ fn note_birds(edit birds: List<History>, now: Run) {
 
 pub fn record(count: BirdCount, spells: [Spell], walkers: WalkerCount = 1) -> Recording {
   start = Run(count, walkers)
-  still = fairness.if_nobody_moved(count, spells)
   var birds = List.filled(count, History {}), reach = Point { x: 0.0, y: 0.0 }
-  var minutes: List<Minute> = [
-    Minute { time: 0, center: start.huddle.center(), evenness: 1.0, evenness_if_still: 1.0 },
-  ]
+  var minutes: List<Minute> = [Minute { time: 0, center: start.huddle.center(), evenness: 1.0 }]
   note_birds(edit birds, start)
 
   finished = run.simulate(count, spells, walkers, now => {
@@ -70,16 +69,11 @@ pub fn record(count: BirdCount, spells: [Spell], walkers: WalkerCount = 1) -> Re
     }
 
     if now.ticks % ticks_per_minute == 0 {
-      minutes.push(Minute {
-        time: now.ticks,
-        center,
-        evenness: fairness.of_heat_lost(now),
-        evenness_if_still: still[now.ticks / ticks_per_minute - 1],
-      })
+      minutes.push(Minute { time: now.ticks, center, evenness: fairness.of_heat_lost(now) })
     }
   })
 
-  Recording { finished, spells, birds, minutes, reach }
+  Recording { finished, still: StillHuddle(count, spells), spells, birds, minutes, reach }
 }
 
 pub fn Recording.last_minute(self) -> Minute { @minutes[@minutes.size - 1] }

@@ -2,6 +2,7 @@
 import decimal
 import ./fairness
 import ./run { Run, Tally }
+import ./still { StillHuddle }
 import ./weather { ticks_per_minute }
 
 pub type TimeUnit = ticks | minutes
@@ -44,12 +45,13 @@ pub fn csv_table(finished: Run, unit: TimeUnit = :ticks) -> Text {
   lines
 }
 
-pub fn summary(finished: Run, still_evenness: F64) -> Text {
+pub fn summary(finished: Run, still: StillHuddle) -> Text {
   birds = finished.birds.size.with_noun("bird", "birds")
   walks = finished.birds.sum(bird => bird.walks).with_noun("walk", "walks")
   outside = finished.birds
     .map(bird => F64(bird.tally.outside()) / F64(finished.ticks))
     .sorted_by(share => share)
+  still_evenness = still.evenness_at(finished.ticks)
   """
     {birds}, {finished.ticks.with_commas()} ticks, {walks}
     Time outside: from {percent(outside[0])} to {percent(outside[outside.size - 1])} of the run
@@ -60,9 +62,9 @@ pub fn summary(finished: Run, still_evenness: F64) -> Text {
 
 // The lines that --walkers adds to the summary. If standing still loses no heat, nobody is ever
 // cold enough to walk, so none is lost in the run either.
-pub fn cost_of_walking(finished: Run, still_heat_lost: F64) -> Text {
+pub fn cost_of_walking(finished: Run, still: StillHuddle) -> Text {
   heat_lost = finished.birds.sum(bird => bird.heat_lost)
-  share = if still_heat_lost == 0.0 { 1.0 } else { heat_lost / still_heat_lost }
+  share = if still.heat_lost == 0.0 { 1.0 } else { heat_lost / still.heat_lost }
   """
     Most walking at once: {finished.most_walking} (limit {finished.walkers})
     Heat lost in all: {percent(share)} of the loss if nobody moved

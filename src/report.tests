@@ -10,9 +10,15 @@ fn calm_run() -> Run {
   )
 }
 
+// These figures are made up, so that they can't pass for the run's own.
+const made_up_still = StillHuddle {
+  evenness_by_minute: List.filled(200, 1.0) + [0.25],
+  heat_lost: 4000.0,
+}
+
 test "each figure of the summary is in its own place" {
   // Time outside is 1 - 6 / (7 * 6) even, and heat lost is 1 - 6 * 30 / (7 * 432).
-  expect summary(calm_run(), 0.25) == """
+  expect summary(calm_run(), made_up_still) == """
     7 birds, 1,200 ticks, 0 walks
     Time outside: from 0% to 100% of the run
     Evenness of time outside: 86%
@@ -22,7 +28,7 @@ test "each figure of the summary is in its own place" {
 
 test "the cost of walking compares all the birds' heat" {
   // The seven birds lose 432 + 6 * 792 = 5,184 kJ.
-  expect cost_of_walking(calm_run(), 4000.0) == """
+  expect cost_of_walking(calm_run(), made_up_still) == """
     Most walking at once: 0 (limit 1)
     Heat lost in all: 130% of the loss if nobody moved
     """

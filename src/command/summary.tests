@@ -4,6 +4,7 @@ import ../fairness
 import ../main { easing_gale, five_minutes, gale, header, saved_lines, turning_gale, with_tool }
 import ../report
 import ../run
+import ../still { StillHuddle }
 import ../weather
 
 test "a lone bird spends the whole hour on the edge" with scenarios {
@@ -31,7 +32,7 @@ test "the summary and the table give the figures of a run in which birds take tu
     outside[18],
     fairness.evenness(outside),
     fairness.evenness(finished.birds.map(bird => bird.heat_lost)),
-    fairness.if_nobody_moved(19, spells)[59],
+    StillHuddle(19, spells).evenness_by_minute[60],
   ].map(report.percent)
   expect Set.of(figures).size == 5  // So none can pass for another.
 
