@@ -14,7 +14,7 @@ test "evenness matches the Gini coefficient's definition, pair by pair" (amounts
 
 test "walking counts as time outside, so two birds share that equally however they walk" {
   spells = [Spell { minutes: 2, wind_from: 90.0, wind_speed: 16.0, temperature: -22.0 }]
-  finished = run.simulate(2, spells, _ => {})
+  finished = run.simulate(2, spells, 1, _ => {})
   expect finished.birds[0].tally.walking != finished.birds[1].tally.walking
   expect of_time_outside(finished) == 1.0
 }

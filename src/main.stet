@@ -12,7 +12,7 @@ import ./picture
 import ./recording
 import ./report
 import ./svg { TicksPerSecond }
-import ./walkers { Walkers }
+import ./walkers { Walkers, default_walker_limit }
 import ./weather { Spell }
 
 // Animates a huddle of penguins taking turns, and measures how evenly they share the cold.
@@ -76,7 +76,8 @@ fn execute(options: Options) {
   spells = read_weather(paths.weather)
   check_outputs(paths)
 
-  recorded = recording.record(options.birds, spells, options.walkers?.limit(options.birds) else 1)
+  walker_limit = options.walkers?.limit(options.birds) else default_walker_limit
+  recorded = recording.record(options.birds, spells, walker_limit)
   followed = if options.follow is some(number) { number - 1 } else { recorded.first_to_walk() }
   write_picture(paths, picture.draw(recorded, followed, options.speed))
 

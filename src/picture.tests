@@ -10,19 +10,20 @@ import ./svg_player {
   after, animation, attribute, before, first_animation, float, in_cells, key_color, label_of,
   label_y, numbers, panels, points, rect, view_of,
 }
+import ./walkers { WalkerLimit }
 import ./weather { Spell }
 
 test "at every tick, each bird is drawn in its cell and its tint, and one has the ring" {
-  (count, walkers) = (each(1, 2, 19), each(1, 100))
+  (count, walker_limit) = (each(1, 2, 19), each(1, 100))
   followed = count - 1
-  picture = draw(recording.record(count, veering, walkers), followed, 1.0)
+  picture = draw(recording.record(count, veering, walker_limit), followed, 1.0)
   expect picture.count("href='#penguin'") == count
 
   places = List.filled_by(count, bird => animation(picture, "bird-{bird + 1}", "transform"))
   tints = List.filled_by(count, bird => animation(picture, "bird-{bird + 1}", "fill"))
   expect animation(picture, "followed", "transform") == places[followed]
   expect not tints.any(tint => tint.is_smooth)
-  finished = run.simulate(count, veering, walkers, now => {
+  finished = run.simulate(count, veering, walker_limit, now => {
     for bird, cell in now.huddle.cells {
       expect places[bird].point_at(now.ticks).minus(cell.center()).length() < 0.001
       expect tints[bird].values[tints[bird].latest(now.ticks)]
@@ -48,9 +49,9 @@ fn redness(color: Str) -> Int {
 test "a warm bird is orange and a cold one is blue, as the key says" {
   // In this calm, the middle bird of seven loses 36 W. A lone bird in the wind loses over 300.
   calm = Spell { minutes: 30, wind_from: 0.0, wind_speed: 0.0, temperature: -22.0 }
-  picture = draw(recording.record(7, [calm]), 0, 1.0)
+  picture = draw(recording.record(7, [calm], 1), 0, 1.0)
   sheltered = attribute(after(picture, "id='bird-1'"), "fill")
-  exposed = attribute(after(draw(recording.record(1, veering), 0, 1.0), "id='bird-1'"), "fill")
+  exposed = attribute(after(draw(recording.record(1, veering, 1), 0, 1.0), "id='bird-1'"), "fill")
   expect redness(sheltered) > 100 and redness(exposed) < -100
 
   key = after(before(picture, ">cold</text>"), "class='panel' {key_area.attributes()}")
@@ -69,12 +70,12 @@ test "a warm bird is orange and a cold one is blue, as the key says" {
 
 test "at every tick, the trail runs through the followed bird's cells, and ends at its feet" {
   followed = each(0..7)
-  trail = after(draw(recording.record(7, veering), followed, 1.0), "class='trail'")
+  trail = after(draw(recording.record(7, veering, 1), followed, 1.0), "class='trail'")
   corners = points(trail)
   dash = numbers(attribute(trail, "stroke-dasharray"))
   offset = first_animation(trail, "stroke-dashoffset")
   var way: List<Cell> = [Huddle(7).cells[followed]]
-  _ = run.simulate(7, veering, now => {
+  _ = run.simulate(7, veering, 1, now => {
     if way.last() != now.huddle.cells[followed] { way.push(now.huddle.cells[followed]) }
     expect dash[0] - offset.number_at(now.ticks) == 100.0 * F64(way.size - 1)
   })
@@ -88,7 +89,7 @@ test "at every tick, the trail runs through the followed bird's cells, and ends 
 
 test "at every tick, the strip has the key's color for what the followed bird is doing" {
   followed = each(0..7)
-  picture = draw(recording.record(7, veering), followed, 1.0)
+  picture = draw(recording.record(7, veering, 1), followed, 1.0)
   expect picture.contains("class='heading followed'>Bird {followed + 1}<")
 
   colors = ["inside", "on the edge", "walking"].map(words => key_color(picture, words))
@@ -99,7 +100,7 @@ test "at every tick, the strip has the key's color for what the followed bird is
   uncovered = animation(picture, "timeline", "width")
   tick_width = timeline_area.width / 210.0
   var earlier = run.Tally {}
-  _ = run.simulate(7, veering, now => {
+  _ = run.simulate(7, veering, 1, now => {
     tally = now.birds[followed].tally
     role = [
       tally.inside > earlier.inside,
@@ -133,8 +134,8 @@ const bird_box = Area { x: -0.5, y: -0.55, width: 1.0, height: 1.1 }
 const marker_box = Area { x: -0.64, y: -0.95, width: 1.28, height: 1.56 }
 
 // Everything moves in straight lines between ticks, so this covers the frames between them too.
-fn expect_all_in_view(count: Int, spells: [Spell], walkers: Int = 1) {
-  recorded = recording.record(count, spells, walkers)
+fn expect_all_in_view(count: Int, spells: [Spell], walker_limit: Int) {
+  recorded = recording.record(count, spells, walker_limit)
   picture = draw(recorded, recorded.first_to_walk(), 1.0)
   clip = after(picture, "id='window'")
   (window, radius) = (rect(clip), float(attribute(clip, "rx")))
@@ -174,7 +175,7 @@ type Flock = Int where 1 <= it <= 150
 
 test "every bird is in view, however the wind turns" (
   count: Flock,
-  walkers: run.WalkerCount,
+  walker_limit: WalkerLimit,
   gusts: [Gust; 3],
 ) {
   // These are short, and cold enough that birds walk.
@@ -182,12 +183,12 @@ test "every bird is in view, however the wind turns" (
     Spell { ..gust.spell(), minutes: 2 + gust.minutes % 10, temperature: -40.0 }
   })
 
-  expect_all_in_view(count, spells)
-  expect_all_in_view(count, spells, walkers)
+  expect_all_in_view(count, spells, 1)
+  expect_all_in_view(count, spells, walker_limit)
 }
 
 test "the ringed bird of 1,000 doesn't go behind a panel early in the sample night" {
-  recorded = recording.record(1000, [Spell { ..weather.parse(winter_night)[0], minutes: 10 }])
+  recorded = recording.record(1000, [Spell { ..weather.parse(winter_night)[0], minutes: 10 }], 1)
   picture = draw(recorded, recorded.first_to_walk(), 1.0)
   bird = view_of(picture).locate(animation(picture, "followed", "transform"), each(39, 40))
   for panel in panels(picture) {
@@ -196,11 +197,11 @@ test "the ringed bird of 1,000 doesn't go behind a panel early in the sample nig
 }
 
 test "at every tick, each bar is as long as its bird's time on the edge and outside" {
-  walkers = each(1, 100)
-  picture = draw(recording.record(19, veering, walkers), 0, 1.0)
+  walker_limit = each(1, 100)
+  picture = draw(recording.record(19, veering, walker_limit), 0, 1.0)
   edge = List.filled_by(19, bird => animation(picture, "edge-{bird + 1}", "width"))
   outside = List.filled_by(19, bird => animation(picture, "outside-{bird + 1}", "width"))
-  finished = run.simulate(19, veering, walkers, now => {
+  finished = run.simulate(19, veering, walker_limit, now => {
     for index, bird in now.birds {
       expect edge[index].number_at(now.ticks) == F64(bird.tally.edge)
       expect outside[index].number_at(now.ticks) == F64(bird.tally.edge + bird.tally.walking)
@@ -214,8 +215,8 @@ test "at every tick, each bar is as long as its bird's time on the edge and outs
 }
 
 test "the line of evenness ends at the figure that's written under it" {
-  picture = draw(recording.record(19, veering), 0, 1.0)
-  evenness = fairness.of_heat_lost(run.simulate(19, veering, _ => {}))
+  picture = draw(recording.record(19, veering, 1), 0, 1.0)
+  evenness = fairness.of_heat_lost(run.simulate(19, veering, 1, _ => {}))
   expect picture.contains("taking turns, ends at {report.percent(evenness)}<")
 
   points = attribute(after(picture, "id='turns'"), "points")
@@ -226,7 +227,7 @@ test "the line of evenness ends at the figure that's written under it" {
 
 test "each bar is in its bird's row and the key's colors, and the followed bird's is outlined" {
   (count, followed) = each((1, 0), (19, 0), (19, 11), (60, 59))
-  picture = draw(recording.record(count, veering), followed, 1.0)
+  picture = draw(recording.record(count, veering, 1), followed, 1.0)
   chart = before(after(picture, "Everyone's time outside"), "How evenly")
   rows = chart.split_text("<g transform='translate(").list()[1..]
   expect rows.size == count
@@ -259,13 +260,13 @@ test "at every minute, each line of evenness reads as its own figure on the axis
     Spell { ..veering[0], minutes: 19 },
     veering[1],
   ]
-  chart = after(draw(recording.record(count, spells), 0, 1.0), "How evenly the cold is shared")
+  chart = after(draw(recording.record(count, spells, 1), 0, 1.0), "How evenly the cold is shared")
   top = label_y(chart, "100%") - 4.0
   bottom = label_y(chart, report.percent(floor)) - 4.0
   expect top == evenness_area.y and bottom == evenness_area.bottom()
 
   var taking_turns = List<F64>()
-  _ = run.simulate(count, spells, now => {
+  _ = run.simulate(count, spells, 1, now => {
     if now.ticks % 6 == 0 {
       taking_turns.push(fairness.evenness(now.birds.map(bird => bird.heat_lost)))
     }
@@ -291,9 +292,9 @@ test "at every minute, each line of evenness reads as its own figure on the axis
 }
 
 test "at every minute, the map's dot has gone the way that the huddle has" {
-  map = after(draw(recording.record(19, veering), 0, 1.0), "class='way'")
+  map = after(draw(recording.record(19, veering, 1), 0, 1.0), "class='way'")
   var centers: List<Point> = [Huddle(19).center()]
-  _ = run.simulate(19, veering, now => {
+  _ = run.simulate(19, veering, 1, now => {
     if now.ticks % 6 == 0 { centers.push(now.huddle.center()) }
   })
 
@@ -311,7 +312,7 @@ test "at every minute, the map's dot has gone the way that the huddle has" {
 }
 
 test "the axes are labeled to scale, and the lines are uncovered in step with the run" {
-  picture = draw(recording.record(7, veering), 0, 1.0)
+  picture = draw(recording.record(7, veering, 1), 0, 1.0)
   expect picture.count(">35 min<") == 2
 
   bars = after(picture, "Everyone's time outside")
@@ -326,7 +327,7 @@ test "the axes are labeled to scale, and the lines are uncovered in step with th
 }
 
 test "the snow and the report change when the weather does" {
-  picture = draw(recording.record(7, veering), 0, 1.0)
+  picture = draw(recording.record(7, veering, 1), 0, 1.0)
   snow = animation(picture, "snow", "transform")
   expect snow.ticks[..2] == [0, 120] and snow.values[..2] == ["270", "20"]
 
@@ -342,13 +343,13 @@ test "the snow and the report change when the weather does" {
 
 test "a viewer that doesn't animate shows no snow if the run ends in a calm" {
   calm = Spell { minutes: 1, wind_from: 0.0, wind_speed: 0.0, temperature: -30.0 }
-  picture = draw(recording.record(7, [veering[0], calm]), 0, 1.0)
+  picture = draw(recording.record(7, [veering[0], calm], 1), 0, 1.0)
   expect before(after(picture, "id='snow'"), ">").contains(" stroke-opacity='0'")
 }
 
 test "without animation, everything that's animated is as it is in the last frame" {
   spells = [veering[0], Spell { ..veering[1], wind_speed: each(0.0, 3.0, 20.0) }]
-  picture = draw(recording.record(each(1, 7), spells), 0, 1.0)
+  picture = draw(recording.record(each(1, 7), spells, 1), 0, 1.0)
   var open_tags = List<Str>(), checked = 0
   for piece in picture.split('<').list()[1..] {
     tag = before(piece, ">")
@@ -376,6 +377,7 @@ test "the most extreme weather still draws with finite numbers" {
     temperature: each(-90.0, 38.0, 60.0),
   }
 
-  picture = draw(recording.record(each(1, 8), [spell]), 0, each(0.001, 1_000_000.0)).lower_ascii()
+  picture =
+    draw(recording.record(each(1, 8), [spell], 1), 0, each(0.001, 1_000_000.0)).lower_ascii()
   expect not picture.contains("nan") and not picture.contains("inf")
 }

@@ -3,8 +3,9 @@
 import ./fairness
 import ./hex { Cell, Point }
 import ./huddle { BirdCount, Role }
-import ./run { Run, WalkerCount }
+import ./run { Run }
 import ./still { StillHuddle }
+import ./walkers { WalkerLimit }
 import ./weather { Spell, ticks_per_minute }
 
 // Warmth is drawn in shades, from 0 at the warmest chill to `coldest_shade` at the coldest. The
@@ -54,13 +55,13 @@ fn note_birds(edit birds: List<History>, now: Run) {
   }
 }
 
-pub fn record(count: BirdCount, spells: [Spell], walkers: WalkerCount = 1) -> Recording {
-  start = Run(count, walkers)
+pub fn record(count: BirdCount, spells: [Spell], walker_limit: WalkerLimit) -> Recording {
+  start = Run(count, walker_limit)
   var birds = List.filled(count, History {}), reach = Point { x: 0.0, y: 0.0 }
   var minutes: List<Minute> = [Minute { time: 0, center: start.huddle.center(), evenness: 1.0 }]
   note_birds(edit birds, start)
 
-  finished = run.simulate(count, spells, walkers, now => {
+  finished = run.simulate(count, spells, walker_limit, now => {
     note_birds(edit birds, now)
     center = now.huddle.center()
     for cell in now.huddle.cells {

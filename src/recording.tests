@@ -1,7 +1,7 @@
 import ./sample_weather { veering }
 
 test "a bird's stints add up to its tally" {
-  recorded = record(each(1, 2, 19), veering)
+  recorded = record(each(1, 2, 19), veering, 1)
   for index, bird in recorded.finished.birds {
     ticks = Role.all.map(role => {
       recorded.stints(index).filter(stint => stint.role == role).sum(stint => stint.to - stint.from)
@@ -12,9 +12,9 @@ test "a bird's stints add up to its tally" {
 }
 
 test "the changes give each bird's cell and shade at every tick" {
-  recorded = record(12, veering)
+  recorded = record(12, veering, 1)
   expect recorded.minutes.map(minute => minute.time) == List.filled_by(36, minute => minute * 6)
-  _ = run.simulate(12, veering, now => {
+  _ = run.simulate(12, veering, 1, now => {
     for index, history in recorded.birds {
       expect history.cells.last_where(change => change.time <= now.ticks)?.value
         == now.huddle.cells[index]

@@ -66,7 +66,7 @@ pub fn cost_of_walking(finished: Run, still: StillHuddle) -> Text {
   heat_lost = finished.birds.sum(bird => bird.heat_lost)
   share = if still.heat_lost == 0.0 { 1.0 } else { heat_lost / still.heat_lost }
   """
-    Most walking at once: {finished.most_walking} (limit {finished.walkers})
+    Most walking at once: {finished.most_walking} (limit {finished.walker_limit})
     Heat lost in all: {percent(share)} of the loss if nobody moved
     """
 }

@@ -6,6 +6,7 @@ fn calm_run() -> Run {
   run.simulate(
     7,
     [Spell { minutes: 200, wind_from: 0.0, wind_speed: 0.0, temperature: -22.0 }],
+    1,
     _ => {},
   )
 }

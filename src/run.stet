@@ -5,12 +5,11 @@ import ./hex { Cell, touches }
 import ./huddle { BirdCount, Huddle, Role, is_one_step }
 import ./procession { Walk, is_one_further }
 import ./turns
+import ./walkers { WalkerLimit }
 import ./weather { Spell, ticks_per_minute }
 
 // A bird's chill follows its heat loss with a lag of about five minutes.
 const chill_lag_ticks = 30.0
-
-pub type WalkerCount = Int where 1 <= it <= 100
 
 pub data Tally { inside: Size = 0, edge: Size = 0, walking: Size = 0 }
 
@@ -25,12 +24,12 @@ pub type Run {
   pub readonly huddle: Huddle,
   pub readonly birds: List<Bird>,
   pub readonly ticks: Size,
-  pub readonly walkers: WalkerCount,  // how many birds may walk at once
-  pub readonly most_walking: Size,    // the most that have moved in one tick
+  pub readonly walker_limit: WalkerLimit,  // how many birds may walk at once
+  pub readonly most_walking: Size,         // the most that have moved in one tick
   dead_ends: DeadEnds,
 }
   claim @birds.size == @huddle.cells.size
-  claim @huddle.walks.size <= @most_walking <= @walkers
+  claim @huddle.walks.size <= @most_walking <= @walker_limit
 
   // No bird is kept waiting by a search that's out of date.
   claim @dead_ends.are_up_to_date(@huddle.planned)
@@ -71,14 +70,14 @@ pub fn kilojoules(watts: F64, ticks: Int) -> F64 {
   watts * F64(ticks) * 60.0 / F64(ticks_per_minute) / 1000.0
 }
 
-pub fn Run.new(count: BirdCount, walkers: WalkerCount = 1) -> Run {
-  claim result.birds.size == count and result.ticks == 0 and result.walkers == walkers
+pub fn Run.new(count: BirdCount, walker_limit: WalkerLimit) -> Run {
+  claim result.birds.size == count and result.ticks == 0 and result.walker_limit == walker_limit
 
   Run {
     huddle: Huddle(count),
     birds: List.filled(count, Bird {}),
     ticks: 0,
-    walkers,
+    walker_limit,
     most_walking: 0,
     dead_ends: DeadEnds(),
   }
@@ -86,7 +85,7 @@ pub fn Run.new(count: BirdCount, walkers: WalkerCount = 1) -> Run {
 
 // A walker settles at the start of the tick after its last step, so each step is one walking tick.
 pub fn Run.tick(edit self, air: Air) {
-  claim @ticks == old @ticks + 1 and @walkers == old @walkers
+  claim @ticks == old @ticks + 1 and @walker_limit == old @walker_limit
   claim @most_walking == max(old @most_walking, @huddle.walks.size)
   claim is_one_step(old @huddle.cells, @huddle)
 
@@ -120,7 +119,7 @@ pub fn Run.tick(edit self, air: Air) {
 
   // If one more could walk, no free bird was passed over, going by the chills that the birds really
   // had.
-  claim if settled.walks.size < @walkers {
+  claim if settled.walks.size < @walker_limit {
     every index in 0..chills.size {
       if turns.goes_first(index, @huddle.walks.get(settled.walks.size)?.bird, chills) {
         turns.free_walk(settled, index, air) is none
@@ -155,7 +154,7 @@ pub fn Run.tick(edit self, air: Air) {
 fn Run.send_next_bird(edit self, air: Air) {
   proved require every walk in @huddle.walks { not walk.has_arrived() }
 
-  if @huddle.walks.size >= @walkers { return }
+  if @huddle.walks.size >= @walker_limit { return }
   chills = @birds.map(bird => bird.chill)
   walk = turns.next_walk(@huddle, chills, air, edit @dead_ends) else return
   @birds[walk.bird].walks += 1
@@ -198,17 +197,17 @@ pub fn walker_arrives(take state: Run, walk: Walk, airs: [Air]) -> Bool {
 pub fn simulate(
   count: BirdCount,
   spells: [Spell],
-  walkers: WalkerCount = 1,
+  walker_limit: WalkerLimit,
   watch: fn(Run),
 ) -> Run {
   claim terminates
-  claim result.huddle.cells.size == count and result.walkers == walkers
+  claim result.huddle.cells.size == count and result.walker_limit == walker_limit
   claim every bird in result.birds {
     bird.tally.inside + bird.tally.edge + bird.tally.walking
       == spells.sum(spell => spell.minutes) * 6
   }
 
-  var run = Run(count, walkers)
+  var run = Run(count, walker_limit)
   for at, spell in spells {
     invariant run.ticks == spells[..at].sum(earlier => earlier.minutes) * 6
 

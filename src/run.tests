@@ -12,8 +12,12 @@ test "the rules hold at every tick, judged from the birds' cells alone" (
   expect_rules_to_hold(count, 1, gusts.map(gust => gust.spell()))
 }
 
-test "the rules hold with several walkers too" (count: Few, walkers: FewWalkers, gusts: [Gust; 3]) {
-  expect_rules_to_hold(count, walkers, gusts.map(gust => gust.spell()))
+test "the rules hold with several walkers too" (
+  count: Few,
+  walker_limit: FewWalkers,
+  gusts: [Gust; 3],
+) {
+  expect_rules_to_hold(count, walker_limit, gusts.map(gust => gust.spell()))
 }
 
 test "the rules hold in a crowded procession, though the wind turns right around" {
@@ -25,14 +29,16 @@ test "the rules hold in a crowded procession, though the wind turns right around
   expect_rules_to_hold(each(2, 3, 5, 19, 80), each(2, 5, 100), spells)
 }
 
-fn expect_rules_to_hold(count: Int, walkers: Int, spells: [Spell]) {
+fn expect_rules_to_hold(count: Int, walker_limit: Int, spells: [Spell]) {
   var before = Huddle(count).cells, tallies = List.filled(count, Tally {}), most_moved = 0
-  finished = simulate(count, spells, walkers, now => {
+  finished = simulate(count, spells, walker_limit, now => {
     cells = now.huddle.cells
     expect cells.size == count and Set.of(cells).size == count
 
     standing = cells.filter(cell => before.has(cell))
-    expect standing.size >= count - walkers and is_one_piece(standing) and not has_holes(standing)
+    expect standing.size >= count - walker_limit
+      and is_one_piece(standing)
+      and not has_holes(standing)
 
     most_moved = max(most_moved, count - standing.size)
     expect now.most_walking == most_moved
@@ -57,11 +63,11 @@ fn expect_rules_to_hold(count: Int, walkers: Int, spells: [Spell]) {
 
 test "while any bird is walking, none sets off that will have four or more neighbors" (
   count: Few,
-  walkers: FewWalkers,
+  walker_limit: FewWalkers,
   gusts: [Gust; 3],
 ) {
   var before = Huddle(count + 12)
-  _ = simulate(count + 12, gusts.map(gust => gust.spell()), walkers + 1, now => {
+  _ = simulate(count + 12, gusts.map(gust => gust.spell()), walker_limit + 1, now => {
     under_way = before.walks.filter(walk => walk.route.size > 1)
     if not under_way.is_empty() and now.huddle.walks.get(under_way.size) is some(walk) {
       expect neighbor_count(planned_cells(before), before.cells[walk.bird]) < 4
@@ -73,7 +79,7 @@ test "while any bird is walking, none sets off that will have four or more neigh
 
 test "the huddle creeps downwind, stays compact, and gives everyone a turn" {
   spells = [spell_of(360, each(0.0, 45.0, 100.0, 200.0, 270.0), each(4.0, 15.0), -30.0)]
-  finished = simulate(37, spells, _ => {})
+  finished = simulate(37, spells, 1, _ => {})
   center = finished.huddle.center()
   expect center.length() > 15.0 and center.dot(spells[0].downwind()) > 0.9 * center.length()
   expect finished.huddle.cells.all(cell => cell.center().minus(center).length() < 7.0)
@@ -82,17 +88,17 @@ test "the huddle creeps downwind, stays compact, and gives everyone a turn" {
 
 test "nobody moves in mild weather, or in a calm" {
   spells = [each(spell_of(60, 270.0, 2.0, 5.0), spell_of(60, 270.0, 0.0, -40.0))]
-  expect simulate(19, spells, _ => {}).huddle.cells == Huddle(19).cells
+  expect simulate(19, spells, 1, _ => {}).huddle.cells == Huddle(19).cells
 }
 
 test "an hour at 336 watts is 1,209.6 kilojoules, and the chill catches up with it" {
-  alone = simulate(1, [spell_of(60, 0.0, 16.0, -22.0)], _ => {}).birds[0]
+  alone = simulate(1, [spell_of(60, 0.0, 16.0, -22.0)], 1, _ => {}).birds[0]
   expect (alone.heat_lost - 1209.6).abs() < 1e-6 and (alone.chill - 336.0).abs() < 0.01
 }
 
 test "a run sends the bird whose chill is worst, and counts its walk" {
   air = air_of(300.0, 14.0, -30.0)
-  var state = Run(19), walks = List.filled(19, 0)
+  var state = Run(19, 1), walks = List.filled(19, 0)
   for _ in 0..600 {
     settled = state.huddle.settled()
     chills = state.birds.map(bird => bird.chill)
@@ -110,16 +116,16 @@ test "a run sends the bird whose chill is worst, and counts its walk" {
 }
 
 test "a wind from 360 degrees gives the same run as one from 0" {
-  expect simulate(37, [spell_of(180, 360.0, 12.0, -30.0)], _ => {}).birds
-    == simulate(37, [spell_of(180, 0.0, 12.0, -30.0)], _ => {}).birds
+  expect simulate(37, [spell_of(180, 360.0, 12.0, -30.0)], 1, _ => {}).birds
+    == simulate(37, [spell_of(180, 0.0, 12.0, -30.0)], 1, _ => {}).birds
 }
 
 test "birds start warm, and a walker feels the wind but shelters nobody" {
-  expect Run(19).birds.all(bird => bird.chill == 0.0 and bird.heat_lost == 0.0)
+  expect Run(19, 1).birds.all(bird => bird.chill == 0.0 and bird.heat_lost == 0.0)
 
   // While one of two birds walks, the other loses the 336 W that a lone bird would.
-  var earlier = Run(2).birds, walking_ticks = 0
-  _ = simulate(2, [spell_of(20, 270.0, 16.0, -22.0)], now => {
+  var earlier = Run(2, 1).birds, walking_ticks = 0
+  _ = simulate(2, [spell_of(20, 270.0, 16.0, -22.0)], 1, now => {
     if now.huddle.walks is [walk] {
       losses = [0, 1].map(bird => now.birds[bird].heat_lost - earlier[bird].heat_lost)
       expect (losses[1 - walk.bird] - 3.36).abs() < 1e-9 and 2.0 < losses[walk.bird] < 3.0
@@ -133,7 +139,7 @@ test "birds start warm, and a walker feels the wind but shelters nobody" {
 }
 
 test "a walker arrives, though the wind turns right around" {
-  var state = Run(19)
+  var state = Run(19, 1)
   while state.huddle.walks.is_empty() { state.tick(air_of(270.0, 16.0, -22.0)) }
   walk = state.huddle.walks[0]
   airs = walk.route[1..].map(_ => air_of(90.0, 30.0, -40.0))
@@ -166,7 +172,7 @@ test "each of several walkers takes the whole route that it set off on, a step i
 test "heat loss goes by the birds that are really standing, and not by where walkers are heading" {
   spells = [spell_of(20, 300.0, 14.0, -30.0)]
   air = Air(spells[0])
-  var earlier = Run(37)
+  var earlier = Run(37, 1)
   _ = simulate(37, spells, 100, now => {
     standing = cluster_of(now.huddle.cells.filter(cell => earlier.huddle.cells.has(cell)))
     for index, bird in now.birds {
@@ -187,8 +193,8 @@ test "each tick has the weather of its own spell, however long the record is" {
   })
 
   airs = spells.flat_map(spell => List.filled(spell.minutes * 6, Air(spell)))
-  var earlier = Run(7).birds
-  finished = simulate(7, spells, now => {
+  var earlier = Run(7, 1).birds
+  finished = simulate(7, spells, 1, now => {
     for index, bird in now.birds {
       watts = airs[now.ticks - 1].heat_loss(now.huddle.standing, now.huddle.cells[index])
       expect (bird.heat_lost - earlier[index].heat_lost - watts / 100.0).abs() < 1e-9

@@ -24,8 +24,8 @@ pub fn draw(recorded: Recording, playback: Playback, followed: Size, area: Area)
   // The view only catches up with the center once a minute. In a tick, each walker moves the center
   // by at most one bird's share of a cell, and it can stray for half of that minute. A run in which
   // nobody walks is drawn as if one bird might.
-  walkers = max(recorded.finished.most_walking, 1)
-  lag = F64(ticks_per_minute * walkers) / 2.0 / F64(recorded.birds.size)
+  most_walking = max(recorded.finished.most_walking, 1)
+  lag = F64(ticks_per_minute * most_walking) / 2.0 / F64(recorded.birds.size)
   scale = min(
     scale_to_fit(recorded.reach.x + lag, area.width),
     scale_to_fit(recorded.reach.y + lag, area.height),

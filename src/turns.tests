@@ -136,7 +136,7 @@ test "in a ragged huddle, every bird that could safely leave can, and makes the 
 test "a steady wind along a line of the grid makes ties, and rounding doesn't settle them" {
   (count, wind_from) = each((7, 180.0), (19, 30.0), (37, 300.0))
   air = air_of(wind_from, 12.0)
-  var state = run.Run(count)
+  var state = run.Run(count, 1)
   for _ in 0..400 {
     state.tick(air)
     settled = state.huddle.settled()
@@ -145,8 +145,8 @@ test "a steady wind along a line of the grid makes ties, and rounding doesn't se
 }
 
 test "in nearly still air, birds that found no place go as soon as one turns up" {
-  (count, walkers) = (each(19, 37, 61), each(1, 2, 5))
-  var rng = random.new(u64(count + walkers)), state = run.Run(count, walkers)
+  (count, walker_limit) = (each(19, 37, 61), each(1, 2, 5))
+  var rng = random.new(u64(count + walker_limit)), state = run.Run(count, walker_limit)
   var spell = Spell { minutes: 1, wind_from: 270.0, wind_speed: 0.2, temperature: -45.0 }
   var stalls = 0, starts = 0
   for _ in 0..150 {
@@ -163,7 +163,7 @@ test "in nearly still air, birds that found no place go as soon as one turns up"
       chills = state.birds.map(bird => bird.chill)
       coldest_free = List
         .filled_by(count, bird => bird)
-        .filter(bird => settled.walks.size < walkers and chills[bird] > 80.0)
+        .filter(bird => settled.walks.size < walker_limit and chills[bird] > 80.0)
         .sorted_by(bird => (-chills[bird], bird))
         .first_where(bird => free_walk(settled, bird, air) is not none)
 
@@ -189,8 +189,8 @@ fn plain_verdict(huddle: Huddle, plan: Walk) -> Verdict {
 }
 
 test "with several walkers, birds plan, give way and set off as a plain search says" {
-  (count, walkers) = (each(2, 3, 4, 7, 12, 19), each(2, 3, 100))
-  var rng = random.new(u64(count + walkers)), state = run.Run(count, walkers)
+  (count, walker_limit) = (each(2, 3, 4, 7, 12, 19), each(2, 3, 100))
+  var rng = random.new(u64(count + walker_limit)), state = run.Run(count, walker_limit)
   for _ in 0..15 {
     air = air_of(F64(rng.below(24) * 15), F64(5 + rng.below(25)))
     for _ in 0..12 {
@@ -209,7 +209,7 @@ test "with several walkers, birds plan, give way and set off as a plain search s
         .filter_map(bird => best_walk(settled, bird, air))
         .first_where(plan => plain_verdict(settled, plan) == :free)
       var walks = copy settled.walks
-      if walks.size < walkers and coldest_free is some(plan) { walks.push(plan) }
+      if walks.size < walker_limit and coldest_free is some(plan) { walks.push(plan) }
 
       state.tick(air)
       expect state.huddle.walks == walks.map(walk => Walk { ..walk, route: walk.route[1..] })

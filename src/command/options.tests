@@ -91,7 +91,7 @@ test "any of the birds can be followed, and no other" with scenarios {
 test "without --follow, the first bird that walks is followed" with scenarios {
   record = "{header}30,{each(0, 100, 200, 270)},16,-22\n"
   var walkers = List<Size>()
-  _ = run.simulate(19, weather.parse(record), now => {
+  _ = run.simulate(19, weather.parse(record), 1, now => {
     for walk in now.huddle.walks { walkers.push_unique(walk.bird) }
   })
 

@@ -24,7 +24,7 @@ test "a lone bird spends the whole hour on the edge" with scenarios {
 test "the summary and the table give the figures of a run in which birds take turns"
     with scenarios {
   spells = weather.parse(gale)
-  finished = run.simulate(19, spells, _ => {})
+  finished = run.simulate(19, spells, 1, _ => {})
   outside =
     finished.birds.map(bird => F64(360 - bird.tally.inside) / 360.0).sorted_by(share => share)
   figures = [
