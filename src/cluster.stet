@@ -1,4 +1,5 @@
-// A set of cells that's always in one piece. It holds the cells of the birds that are standing.
+// A set of cells that's always in one piece. A huddle has one for the birds that are standing, and
+// one for where they'll all be once every walker has settled.
 import ./hex { Cell, touches }
 
 // A way to divide the grid in two: these cells, and all the others.

@@ -1,5 +1,7 @@
 // Decides whose turn it is to walk, and where that bird settles. Nothing here aims at fairness: a
 // bird only looks for a warmer place for itself.
+part proofs/turns
+
 import ./cluster { Cluster }
 import ./dead_ends { DeadEnds }
 import ./heat { Air }
@@ -66,12 +68,6 @@ pub fn best_walk(huddle: Huddle, bird: Size, air: Air) -> Walk? {
   Walk { bird, route: rim.route_to(place) }
 }
 
-// Whether a bird could leave this cell of the planned huddle, but would find no warmer place. This
-// is for claims.
-pub fn is_dead_end(planned: Cluster, cell: Cell, air: Air) -> Bool {
-  planned.has_one_arc(cell) and warmer_place(Rim(planned.without(cell), cell), air) is none
-}
-
 // Returns the warmest place downwind, if it's warmer than the start. The nearest wins a tie.
 fn warmer_place(rim: Rim, air: Air) -> Cell? {
   claim if result is some(place) {
@@ -111,30 +107,9 @@ fn warmer_place(rim: Rim, air: Air) -> Cell? {
 // While any bird is walking, one with four or more neighbors in the planned huddle gives way. It
 // would leave a notch, and a procession of such birds would deepen those until the huddle
 // unraveled.
-fn holds_huddle_together(huddle: Huddle, bird: Size) -> Bool {
+fn four_neighbor_rule_applies(huddle: Huddle, bird: Size) -> Bool {
   not huddle.walks.is_empty()
     and huddle.cells[bird].neighbors().count(side => huddle.planned.has(side)) >= 4
-}
-
-// Returns a bird's planned walk, or none if it isn't free. A bird that has to give way tries no
-// other place or route. This is for claims and tests, as `next_walk` takes a shortcut.
-pub fn free_walk(huddle: Huddle, bird: Size, air: Air) -> Walk? {
-  proved require bird < huddle.cells.size
-  claim result
-    == if best_walk(huddle, bird, air) is some(walk)
-        and not holds_huddle_together(huddle, bird)
-        and huddle.has_room_for(walk) {
-          walk
-        } else {
-          none
-        }
-
-  // A bird only gives way to walkers.
-  claim if huddle.walks.is_empty() { result == best_walk(huddle, bird, air) }
-
-  if holds_huddle_together(huddle, bird) { return none }
-  walk = try best_walk(huddle, bird, air)
-  if huddle.has_room_for(walk) { walk } else { none }
 }
 
 // Returns the walk of the coldest free bird, unless that bird is comfortable.
@@ -161,7 +136,7 @@ pub fn next_walk(huddle: Huddle, chills: [F64], air: Air, edit dead_ends: DeadEn
     invariant every earlier in 0..at { free_walk(huddle, queue[earlier], air) is none }
     invariant dead_ends.are_up_to_date(huddle.planned)
 
-    if holds_huddle_together(huddle, bird) { continue }
+    if four_neighbor_rule_applies(huddle, bird) { continue }
     walk = dead_ends.best_walk(huddle, bird, air) else continue
     if huddle.has_room_for(walk) { return walk }
   }
@@ -207,14 +182,4 @@ fn coldest_first(huddle: Huddle, chills: [F64]) -> List<Size> {
   }
 
   cold.sorted_by(bird => -chills[bird])
-}
-
-// Whether a bird is colder than the one that's sent, or as cold with a lower number. If none is
-// sent, it's whether the bird is cold at all. The 80 W is from the notes, so that it checks the
-// constant.
-pub spec fn goes_first(bird: Int, sent: Size?, chills: [F64]) -> Bool {
-  chill = chills.get(bird) else return false
-  rival = sent else return chill > 80.0
-  chills.get(rival) is some(rival_chill)
-    and (chill > rival_chill or (chill == rival_chill and bird < rival))
 }
