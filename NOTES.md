@@ -37,7 +37,7 @@ Weather:
 Outputs:
 - The same input always gives the same output.
 - For `--in-minutes`, a bird's times are rounded down, and the minutes left over go to those that lost the most. Of times that lost the same, the one further left in the table goes up.
-- The scene keeps one scale for the whole run, which fits the huddle at its widest. On the sample night with one walker, birds are at least four fifths of the widths that test/in_view.py lists.
+- The scene keeps one scale for the whole run, which fits the huddle at its widest. On the sample night with one walker, birds are at least as wide as test/in_view.py lists.
 - Tints use a fixed scale, from orange at 40 W to blue at 200 W. The last frame is held for four seconds.
 - The shell's `> FILE` empties that file before the program starts, so no refusal can save it.
 - On a disk that ignores case, new outputs such as `both` and `BOTH` are only found to be one file once the picture is saved. The table is then refused, with exit 2.

@@ -1,9 +1,9 @@
 #!/usr/bin/env python3
 """Plays back what the built program, $PROGRAM, draws of the whole sample night.
 
-At every tick, a box around all the birds is inside the scene and clear of the panels. Birds are also
-at least four fifths as wide as they were when the panels lay over the scene, if one walks at a
-time. No run takes over a minute, which is the most that 1,000 birds with `--walkers auto` may take.
+At every tick, a box around all the birds is inside the scene and clear of the panels. With one walker,
+birds are also drawn no narrower than LEAST_WIDTHS. No run takes over a minute, which is the most
+that 1,000 birds with `--walkers auto` may take.
 """
 import bisect
 import re
@@ -15,8 +15,9 @@ from harness import expect_success
 NIGHT = Path(__file__).resolve().parent.parent / "weather" / "winter-night.csv"
 TICKS = 2880
 
-# For each number of birds, the width that one had on a page of 1,200 by 720.
-FORMER_WIDTHS = {1: 62.8, 19: 57.23, 37: 48.16, 43: 46.44, 60: 44.12, 200: 24.65, 1000: 14.18, 10_000: 4.99}
+# For each number of birds, the least width of one on a page of 1,200 by 720. Without these, a
+# picture could keep every bird in view by making them all tiny.
+LEAST_WIDTHS = {1: 50.24, 19: 45.784, 37: 38.528, 43: 37.152, 60: 35.296, 200: 19.72, 1000: 11.344, 10_000: 3.992}
 
 
 def numbers(text):
@@ -42,12 +43,12 @@ def track(group):
     return place, len(set(places)) > 1
 
 
-def check(birds, former_width=0, options=()):
+def check(birds, least_width=0, options=()):
     arguments = [NIGHT, "--birds", str(birds), "--speed", "1", *options]
     picture = xml.fromstring(expect_success(arguments, timeout=60).stdout)
     elements = {element.get("id"): element for element in picture.iter()}
     x, y, scale = numbers(elements["view"].get("transform"))
-    assert picture.get("viewBox") == "0 0 1200 720" and 100 * scale >= 0.8 * former_width, birds
+    assert picture.get("viewBox") == "0 0 1200 720" and 100 * scale >= least_width, birds
 
     panels = [sides(element) for element in picture.iter() if element.get("class") == "panel"]
     assert len(panels) == 3
@@ -72,8 +73,8 @@ def check(birds, former_width=0, options=()):
             assert east <= panel[0] or south <= panel[1] or panel[2] <= west or panel[3] <= north, (birds, tick)
 
 
-for birds, former_width in FORMER_WIDTHS.items():
-    check(birds, former_width)
+for birds, least_width in LEAST_WIDTHS.items():
+    check(birds, least_width)
 
 check(37, options=["--walkers", "100"])
 check(1000, options=["--walkers", "auto"])
