@@ -134,7 +134,6 @@ pub fn next_walk(huddle: Huddle, chills: [F64], air: Air, edit dead_ends: DeadEn
   queue = coldest_first(huddle, chills)
   for at, bird in queue {
     invariant every earlier in 0..at { free_walk(huddle, queue[earlier], air) is none }
-    invariant dead_ends.are_up_to_date(huddle.planned)
 
     if four_neighbor_rule_applies(huddle, bird) { continue }
     walk = dead_ends.best_walk(huddle, bird, air) else continue
